@@ -1,0 +1,18 @@
+# Notes
+
+## Open questions about the spec
+- **Who may connect?** The spec names no sign-in, so there is none. Anyone who can reach the port
+  can learn which names change and can cause needless notices, but can't suppress anyone's notice.
+- **Who sets the allowance?** The operator does, with one number that applies to each connection.
+- **Which prefix is the "narrowest"?** We take the longest, in bytes, that two watches share.
+- **When does a folded watch end?** It can't fire just once, since the client may hold other names
+  under it. It ends when one change, or one request to unwatch, covers the whole prefix.
+- **Whose changes are a writer's "own"?** Those that it announces on the same connection.
+
+## Rules that must always hold
+1. If I hold a name and someone else changes it, I'm told, however my watches were folded.
+2. Once my request is answered, I have no more watches than my allowance.
+3. If I skip my own changes, I still hear everyone else's, even to a name that I just changed.
+4. My watch on a single name fires once, and is then forgotten.
+5. My watches are widened only when I exceed my allowance, and then to the narrowest shared prefix.
+6. I'm not told of a change that touches none of my watches.
