@@ -1,0 +1,38 @@
+import ./shorthand { scope_of, show }
+
+fn set_of(words: Str) -> ScopeSet {
+  var set = ScopeSet()
+  for word in words.words() { set.insert(scope_of(word)) }
+
+  set
+}
+
+fn after_removing(words: Str, removed: Str) -> Text {
+  var set = set_of(words)
+  set.remove_within(scope_of(removed))
+  show(set.scopes)
+}
+
+test "scopes are sorted, and none repeats or lies under another" {
+  expect show(set_of("b ab a b").scopes) == "a ab b"
+  expect show(set_of("b ba bb* c a b* bc b").scopes) == "a b* c"
+  expect show(set_of("a * b").scopes) == "*"
+}
+
+test "a scope overlaps the set if it's equal to, wider than or narrower than a member" {
+  set = set_of("ab bc* d")
+  expect set.overlaps(scope_of(each("ab", "ab*", "a*", "*", "b*", "bc", "bc*", "bcd", "bcd*", "d")))
+}
+
+test "a name isn't taken for a prefix" {
+  expect not set_of("ab bc* d").overlaps(scope_of(each("a", "abc", "abc*", "b", "bd*", "c*", "e")))
+}
+
+expect not ScopeSet().overlaps(scope_of("*"))
+
+test "removing takes only the scopes that are wholly covered" {
+  expect after_removing("a ab ac* b", "a") == "ab ac* b"
+  expect after_removing("a ab ac* b", "a*") == "b"
+  expect after_removing("a ab ac* b", "ac*") == "a ab b"
+  expect after_removing("a ab ac* b", each("ac", "acd", "acd*", "z")) == "a ab ac* b"
+}
