@@ -1,0 +1,42 @@
+// The lines that clients send and receive. README.md describes them.
+import ./scope { Scope }
+
+pub const max_name_size = 1024
+pub const max_line_size = max_name_size + 32  // There's room for any verb, and the line's end.
+
+pub type Request = watch(Text) | changed(Scope) | ping
+
+// The answer to a request, and the notices that have to reach the client before it.
+pub data Reply { notices: List<Scope>, watch_count: Size }
+
+pub fn parse_request(line: [u8]) -> Request? {
+  (verb, rest) = (try line.utf8()).cut(' ')
+  text = rest else ""
+
+  // Other clients are sent this text, so no part of it may pass for another word or line.
+  if text.size > max_name_size or text.chars.any(c => c == ' ' or c.is_unsafe_to_print()) {
+    return none
+  }
+
+  match verb {
+    "watch" if text != "" => :watch(text)
+    "changed" if text != "" => :changed(Scope.name(text))
+    "changed-prefix" => :changed(Scope.prefix(text))
+    "ping" if text == "" => :ping
+    else => none
+  }
+}
+
+pub fn format_notices(notices: [Scope]) -> Text {
+  var lines = ""
+  for notice in notices {
+    verb = if notice.is_prefix { "stale-prefix" } else { "stale" }
+    lines.add("{verb} {notice.text}\n")
+  }
+
+  lines
+}
+
+pub fn format_reply(reply: Reply) -> Text {
+  "{format_notices(reply.notices)}ok {reply.watch_count}\n"
+}

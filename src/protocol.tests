@@ -1,0 +1,33 @@
+import ./shorthand { scope_of }
+
+test "each request is parsed" {
+  expect parse_request("watch user:é") == :watch("user:é")
+  expect parse_request("changed a*") == :changed(Scope.name("a*"))
+  expect parse_request("changed-prefix a") == :changed(Scope.prefix("a"))
+  expect parse_request(each("changed-prefix", "changed-prefix ")) == :changed(Scope.prefix(""))
+  expect parse_request("ping") == :ping
+}
+
+test "a line with a missing, extra or unknown word is refused" {
+  line = each("", "watch", "watch ", "watch a b", "watch  a", "changed", "ping a", "WATCH a")
+  expect parse_request(line) is none
+}
+
+test "a name can't hold anything that a client might take for the end of a line" {
+  name = each("a\rb", "a\tb", "a\0", "a\u{85}b", "a\u{2028}b")
+  expect parse_request("changed {name}") is none
+}
+
+expect parse_request(concat(["watch ", [0xff]])) is none
+
+test "a name can have 1,024 bytes and no more" {
+  expect parse_request("watch " + "é".repeat(512)) is not none
+  expect parse_request("watch a" + "é".repeat(512)) is none
+}
+
+test "notices come before the answer" {
+  reply = Reply { notices: [scope_of("a"), scope_of("b*")], watch_count: 2 }
+  expect format_reply(reply) == "stale a\nstale-prefix b\nok 2\n"
+}
+
+expect format_notices([scope_of("*")]) == "stale-prefix \n"
