@@ -1,5 +1,6 @@
 // These tests run the real main on a simulated network and clock.
-import server/scenarios { checkpoint, send_sigterm, write_bytes }
+import tasks
+import server/scenarios { checkpoint, close, send_sigterm, wait, write_bytes }
 
 with scenarios
 
@@ -14,9 +15,89 @@ fn send(connection: Str, text: Str) -> Text {
 
 fn receive(connection: Str) -> Text { send(connection, "") }
 
+test "a watch on a name fires once, and only for those who hold it" {
+  with_server(() => {
+    expect send("app", "watch a\nwatch a\r\nwatch ab\n") == "ok 1\nok 1\nok 2\n"
+    expect send("other", "watch b\n") == "ok 1\n"
+    expect send("writer", "changed a\n") == "ok 0\n"
+    expect receive("app") == "stale a\n"
+
+    expect send("writer", "changed a\n") == "ok 0\n"
+    expect send("app", "ping\n") == "ok 1\n"
+    expect send("other", "ping\n") == "ok 1\n"
+  })
+}
+
+test "a changed prefix is one notice, and ends the watches under it" {
+  with_server(() => {
+    expect send("app", "watch user:1\nwatch user:2\nwatch cart:1\n") == "ok 1\nok 2\nok 3\n"
+    expect send("writer", "changed-prefix user:\nchanged-prefix item:\n") == "ok 0\nok 0\n"
+    expect send("app", "ping\n") == "stale-prefix user:\nok 1\n"
+  })
+}
+
+test "a writer hears its own change before the answer" {
+  with_server(() => {
+    expect send("app", "watch a\nchanged a\n") == "ok 1\nstale a\nok 0\n"
+  })
+}
+
+test "writers that change a name at once fire its watch only once" {
+  with_server(() => {
+    expect send("app", "watch a\n") == "ok 1\n"
+    replies = simulate(only: [], () => tasks.map_index(3, i => send("writer-{i}", "changed a\n")))
+    expect replies == ["ok 0\n", "ok 0\n", "ok 0\n"]
+    expect send("app", "ping\n") == "stale a\nok 0\n"
+  })
+}
+
+test "a watch that races with a change either fires after its answer, or stays" {
+  with_server(() => {
+    (early, _) = simulate(
+      only: [],
+      () => tasks.all(() => send("app", "watch a\n"), () => send("writer", "changed a\n")),
+    )
+    heard = early + send("app", "ping\n")
+    expect heard is "ok 1\nstale a\nok 0\n" | "ok 1\nok 1\n"
+  })
+}
+
+test "watches end with their connection" {
+  with_server(() => {
+    expect send("app", "watch a\n") == "ok 1\n"
+    expect send("other", "watch a\n") == "ok 1\n"
+    close("app")
+    expect send("app", "changed a\n") == "ok 0\n"
+    expect receive("other") == "stale a\n"
+  })
+}
+
+test "a client may listen in silence, but not before its first request or within a line" {
+  with_server(() => {
+    expect send("app", "watch a\n") == "ok 1\n"
+    expect receive("silent") == ""
+    expect send("stalled", "ping\nwat") == "ok 0\n"
+    wait(10m)
+    expect receive("silent") == "bye idle\n"
+    expect receive("stalled") == "bye idle\n"
+    expect send("writer", "changed a\n") == "ok 0\n"
+    expect receive("app") == "stale a\n"
+  })
+}
+
+test "a notice doesn't wait for the rest of a request" {
+  with_server(() => {
+    expect send("app", "watch a\nwat") == "ok 1\n"
+    expect send("writer", "changed a\n") == "ok 0\n"
+    expect receive("app") == "stale a\n"
+    expect send("app", "ch b\n") == "ok 1\n"
+  })
+}
+
 test "a bad line closes the connection" {
   with_server(() => {
-    reply = write_bytes("app", "ping\neat pears\nping\n", 1s)
+    line = each("eat pears", "watch " + "a".repeat(1025), "a".repeat(5000))
+    reply = write_bytes("app", "ping\n{line}\nping\n", 1s)
     expect reply.bytes() == "ok 0\nbye bad-request\n"
     expect reply.is_closed()
   })

@@ -1,22 +1,34 @@
-// Handles one connection: it reads each request, and sends the reply.
+// Handles one connection: it answers each request, and sends notices in between. Only this task
+// writes to the socket, so a slow client delays nobody else.
 import net
 import server/listener
-
-const max_line_size = 256
+import ./broker { Hub }
+import ./protocol { max_line_size }
 
 pub const options: listener.Options = listener.Options {
   shutdown_timeout: 4s,
+  read_timeout: 60s,  // This still limits half a line once a client's idle timeout is off.
   files_per_connection: 0,
 }
 
+// However a connection ends, its Member is dropped, and that frees its watches.
+unique type Member { id: Int } cleanup Hub.leave(id)
+
 pub fn handle_connection(edit connection: listener.Connection) {
+  member = Member { id: Hub.join() }
   loop {
+    connection.send(protocol.format_notices(Hub.take_notices(member.id)))
     connection.mark_idle()  // A shutdown doesn't wait for a connection that is between requests.
-    line = connection.read_line(max_line_size)
+    line = connection.read_line_or(
+      max_line_size,
+      broker.notice_signal(member.id),
+      () => Hub.has_notices(member.id),
+    ) else continue
 
     // A bad line closes the connection, since the client may be speaking some other protocol.
-    if line != "ping" { return connection.send("bye bad-request\n") }
-    connection.send("ok 0\n")
+    request = protocol.parse_request(line) else return connection.send("bye bad-request\n")
+    connection.idle_timeout = forever  // From now on it may only listen.
+    connection.send(protocol.format_reply(Hub.handle(member.id, request)))
   }
 }
 

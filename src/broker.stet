@@ -1,0 +1,48 @@
+// The state that all connections share. It's edited in place, because a draft from shared_state
+// would copy all of a client's watches for each request.
+import tasks
+import ./client { Client }
+import ./protocol { Reply, Request }
+import ./scope { Scope }
+
+const notice_added = tasks.Notify.new()
+
+pub shared port Hub = Broker { join, leave, handle, has_notices, take_notices }
+
+pub type Broker { clients: Map<Int, Client> = Map(), next_id: Int = 0 }
+
+pub fn Broker.new() -> Broker { Broker {} }
+
+// What a client's task waits on, to learn that it has notices to send.
+pub fn notice_signal(id: Int) -> tasks.Notify { notice_added.derive(id) }
+
+// Returns the new client's id, which is never used again.
+pub fn Broker.join(edit self) -> Int {
+  id = @next_id
+  @next_id += 1
+  @clients[id] = Client()
+  id
+}
+
+pub fn Broker.leave(edit self, id: Int) { @clients.swap_remove(id) }
+
+// The reply is made in the same step as the request, so a notice that comes before the answer to a
+// watch is never about a later change.
+pub fn Broker.handle(edit self, sender: Int, request: Request) -> Reply {
+  if request is :changed(change) { @announce(change) }
+  @client(sender).answer(request)
+}
+
+pub fn Broker.has_notices(self, id: Int) -> Bool { not @client(id).notices.scopes.is_empty() }
+
+pub fn Broker.take_notices(edit self, id: Int) -> List<Scope> { @client(id).take_notices() }
+
+fn Broker.announce(edit self, change: Scope) {
+  for id, edit client in @clients {
+    if client.hear(change) { notice_signal(id).wake_all() }
+  }
+}
+
+fn Broker.client(self, id: Int) -> edit Client {
+  @clients.get(id) else panic("an id is only used between its join and its leave")
+}
