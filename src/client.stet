@@ -3,27 +3,34 @@ import ./protocol { Reply, Request }
 import ./scope { Scope }
 import ./scope_set { ScopeSet }
 
+// How many watches a client may have.
+pub type Allowance = Int where 1 <= it <= 100_000
+
 pub type Client {
+  pub readonly allowance: Allowance,
   pub readonly watches: ScopeSet = ScopeSet(),
   pub readonly notices: ScopeSet = ScopeSet(),  // These have yet to be sent.
 }
 
-pub fn Client.new() -> Client { Client {} }
+pub fn Client.new(allowance: Allowance) -> Client { Client { allowance } }
 
 // Does the part of a request that concerns only the client who sent it.
 pub fn Client.answer(edit self, request: Request) -> Reply {
   notices = @take_notices()
+  var folded: Text? = none
   match request {
-    :watch(name) => @watches.insert(Scope.name(name))
+    :watch(name) => folded = @watches.insert_or_fold(Scope.name(name), @allowance)
     :changed(_) | :ping => {}
   }
 
-  Reply { notices, watch_count: @watches.scopes.size }
+  Reply { notices, folded, watch_count: @watches.scopes.size }
 }
 
 // Adds a notice if the change touches a watch, and returns whether it did.
 pub fn Client.hear(edit self, change: Scope) -> Bool {
   if not @watches.overlaps(change) { return false }
+
+  // A folded watch that's wider than the change stays, for the other names that it stands for.
   @watches.remove_within(change)
   @notices.insert(change)
   true

@@ -4,17 +4,19 @@ import net
 import tasks
 import server/listener
 import ./broker { Broker, Hub }
+import ./client { Allowance }
 import ./talk
 
 // Tells application servers which of their local copies went stale.
 data Options is cli.Cli {
-  listen: net.Address,  // where clients connect
+  listen: net.Address,          // where clients connect
+  allowance: Allowance = 1000,  // how many watches each client may have
 }
 
 // The exit code is 2 for a bad option, and 1 for any other failure.
 fn main() {
-  Options { listen: address } = cli.read<Options>("broker")
-  with Hub = Broker() {
+  Options { listen: address, allowance } = cli.read<Options>("broker")
+  with Hub = Broker(allowance) {
     has_listened = listener.serve(
       address.host,
       address.port,

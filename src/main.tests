@@ -5,7 +5,7 @@ import server/scenarios { checkpoint, close, send_sigterm, wait, write_bytes }
 with scenarios
 
 fn with_server(scenario: fn()) {
-  scenarios.run(main, settings: ["--listen", "127.0.0.1:8090"], scenario)
+  scenarios.run(main, settings: ["--listen", "127.0.0.1:8090", "--allowance", "3"], scenario)
 }
 
 // Sends text on the named connection, which stays open, and returns what arrives within a second.
@@ -39,6 +39,35 @@ test "a changed prefix is one notice, and ends the watches under it" {
 test "a writer hears its own change before the answer" {
   with_server(() => {
     expect send("app", "watch a\nchanged a\n") == "ok 1\nstale a\nok 0\n"
+  })
+}
+
+// Leaves the client with two names, and a prefix that stands for user:10 and user:11.
+fn exceed_allowance(connection: Str) {
+  expect send(connection, "watch user:10\nwatch user:11\nwatch cart:1\n") == "ok 1\nok 2\nok 3\n"
+  expect send(connection, "watch cart:2\n") == "folded user:1\nok 3\n"
+}
+
+test "a folded watch fires for each name under it, and for no other" {
+  with_server(() => {
+    exceed_allowance("app")
+    for name in ["user:10", "user:19", "user:10", "user:11"] {
+      expect send("writer", "changed {name}\n") == "ok 0\n"
+      expect receive("app") == "stale {name}\n"
+    }
+
+    expect send("writer", "changed user:20\nchanged cart:3\n") == "ok 0\nok 0\n"
+    expect send("app", "ping\n") == "ok 3\n"
+  })
+}
+
+test "a folded watch ends only when all of its prefix changes" {
+  with_server(() => {
+    exceed_allowance("app")
+    expect send("writer", "changed-prefix user:10\n") == "ok 0\n"
+    expect send("app", "ping\n") == "stale-prefix user:10\nok 3\n"
+    expect send("writer", "changed-prefix user:1\n") == "ok 0\n"
+    expect send("app", "ping\n") == "stale-prefix user:1\nok 2\n"
   })
 }
 

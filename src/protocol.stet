@@ -7,7 +7,11 @@ pub const max_line_size = max_name_size + 32  // There's room for any verb, and 
 pub type Request = watch(Text) | changed(Scope) | ping
 
 // The answer to a request, and the notices that have to reach the client before it.
-pub data Reply { notices: List<Scope>, watch_count: Size }
+pub data Reply {
+  notices: List<Scope>,
+  folded: Text? = none,  // the prefix that some watches were folded into, to make room
+  watch_count: Size,
+}
 
 pub fn parse_request(line: [u8]) -> Request? {
   (verb, rest) = (try line.utf8()).cut(' ')
@@ -38,5 +42,8 @@ pub fn format_notices(notices: [Scope]) -> Text {
 }
 
 pub fn format_reply(reply: Reply) -> Text {
-  "{format_notices(reply.notices)}ok {reply.watch_count}\n"
+  var lines = format_notices(reply.notices)
+  if reply.folded is some(prefix) { lines.add("folded {prefix}\n") }
+  lines.add("ok {reply.watch_count}\n")
+  lines
 }

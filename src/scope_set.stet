@@ -28,6 +28,32 @@ pub fn ScopeSet.remove_within(edit self, scope: Scope) {
   @scopes.remove_range(at, @end_of_run(scope, at))
 }
 
+// Inserts `scope`, and folds if the set would then have more than `limit` scopes. Returns the
+// prefix that it folded to.
+pub fn ScopeSet.insert_or_fold(edit self, scope: Scope, limit: Int) -> Text? {
+  require limit >= 1
+
+  @insert(scope)
+  if @scopes.size <= limit { return none }
+  prefix = @narrowest_shared_prefix()
+  @insert(Scope.prefix(prefix))
+  prefix
+}
+
+// The longest prefix that any two scopes share, or the first such. In a sorted list, it's shared by
+// two neighbors.
+fn ScopeSet.narrowest_shared_prefix(self) -> Text {
+  require @scopes.size >= 2
+
+  var longest: Str = ""
+  for at in 1..@scopes.size {
+    shared = @scopes[at - 1].text.common_prefix(@scopes[at].text)
+    if shared.size > longest.size { longest = shared }
+  }
+
+  longest
+}
+
 // Where `scope` belongs in the order.
 fn ScopeSet.position(self, scope: Scope) -> Int {
   @scopes.partition_point(member => member.text < scope.text)

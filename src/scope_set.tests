@@ -36,3 +36,32 @@ test "removing takes only the scopes that are wholly covered" {
   expect after_removing("a ab ac* b", "ac*") == "a ab b"
   expect after_removing("a ab ac* b", each("ac", "acd", "acd*", "z")) == "a ab ac* b"
 }
+
+// Inserts the words one by one, within the limit.
+fn folded(words: Str, limit: Int) -> Text {
+  var set = ScopeSet()
+  for word in words.words() { _ = set.insert_or_fold(scope_of(word), limit) }
+
+  show(set.scopes)
+}
+
+test "nothing is folded until the limit is exceeded" {
+  expect folded("aa ab ac ab", 3) == "aa ab ac"
+  expect folded("a* b aa", 2) == "a* b"
+}
+
+test "a fold takes the longest shared prefix, wherever the new name is" {
+  expect folded("cart:1 user:10 user:11 cart:2", 3) == "cart:1 cart:2 user:1*"
+  expect folded("a ab b", 2) == "a* b"
+}
+
+test "a fold takes everything under its prefix, and the first prefix wins a tie" {
+  expect folded("ba bb aa ab ac", 4) == "a* ba bb"
+}
+
+test "prefixes fold again, in the end to one that matches everything" {
+  expect folded("aaa aab abb", 1) == "a*"
+  expect folded("a b c", 2) == "*"
+}
+
+test "a fold never cuts a character in two" { expect folded("café cafè", 1) == "caf*" }
