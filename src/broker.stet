@@ -29,7 +29,7 @@ pub fn Broker.leave(edit self, id: Int) { @clients.swap_remove(id) }
 // The reply is made in the same step as the request, so a notice that comes before the answer to a
 // watch is never about a later change.
 pub fn Broker.handle(edit self, sender: Int, request: Request) -> Reply {
-  if request is :changed(change) { @announce(change) }
+  if request is :changed(change) { @announce(sender, change) }
   @client(sender).answer(request)
 }
 
@@ -37,9 +37,9 @@ pub fn Broker.has_notices(self, id: Int) -> Bool { not @client(id).notices.scope
 
 pub fn Broker.take_notices(edit self, id: Int) -> List<Scope> { @client(id).take_notices() }
 
-fn Broker.announce(edit self, change: Scope) {
+fn Broker.announce(edit self, writer: Int, change: Scope) {
   for id, edit client in @clients {
-    if client.hear(change) { notice_signal(id).wake_all() }
+    if client.hear(change, is_own: id == writer) { notice_signal(id).wake_all() }
   }
 }
 

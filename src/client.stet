@@ -8,6 +8,7 @@ pub type Allowance = Int where 1 <= it <= 100_000
 
 pub type Client {
   pub readonly allowance: Allowance,
+  pub readonly skips_own: Bool = false,
   pub readonly watches: ScopeSet = ScopeSet(),
   pub readonly notices: ScopeSet = ScopeSet(),  // These have yet to be sent.
 }
@@ -20,6 +21,7 @@ pub fn Client.answer(edit self, request: Request) -> Reply {
   var folded: Text? = none
   match request {
     :watch(name) => folded = @watches.insert_or_fold(Scope.name(name), @allowance)
+    :skip_own(is_on) => @skips_own = is_on
     :changed(_) | :ping => {}
   }
 
@@ -27,7 +29,9 @@ pub fn Client.answer(edit self, request: Request) -> Reply {
 }
 
 // Adds a notice if the change touches a watch, and returns whether it did.
-pub fn Client.hear(edit self, change: Scope) -> Bool {
+pub fn Client.hear(edit self, change: Scope, is_own: Bool) -> Bool {
+  // A skipped change mustn't use up the watch, since the writer keeps its copy.
+  if is_own and @skips_own { return false }
   if not @watches.overlaps(change) { return false }
 
   // A folded watch that's wider than the change stays, for the other names that it stands for.

@@ -71,6 +71,39 @@ test "a folded watch ends only when all of its prefix changes" {
   })
 }
 
+test "a writer that skips its own change still hears the next one from someone else" {
+  with_server(() => {
+    expect send("other", "watch a\n") == "ok 1\n"
+    expect send("app", "skip-own on\nwatch a\n") == "ok 0\nok 1\n"
+    expect send("app", "changed a\n") == "ok 1\n"
+    expect send("app", "changed-prefix\n") == "ok 1\n"
+    expect send("other", "skip-own on\nchanged a\n") == "stale a\nok 0\nok 0\n"
+    expect receive("app") == "stale a\n"
+  })
+}
+
+test "skipping covers folded watches, and can be turned off" {
+  with_server(() => {
+    exceed_allowance("app")
+    expect send("app", "skip-own on\nchanged user:10\n") == "ok 3\nok 3\n"
+    expect send("app", "skip-own off\nchanged user:10\n") == "ok 3\nstale user:10\nok 3\n"
+  })
+}
+
+test "skipping writers that change a name at once each hear of it exactly once" {
+  with_server(() => {
+    for i in 0..3 {
+      expect send("app-{i}", "skip-own on\nwatch a\n") == "ok 0\nok 1\n"
+    }
+
+    replies = simulate(only: [], () => tasks.map_index(3, i => send("app-{i}", "changed a\n")))
+    for i, early in replies {
+      heard = early + send("app-{i}", "ping\n")
+      expect heard is "ok 1\nstale a\nok 0\n" | "stale a\nok 0\nok 0\n"
+    }
+  })
+}
+
 test "writers that change a name at once fire its watch only once" {
   with_server(() => {
     expect send("app", "watch a\n") == "ok 1\n"

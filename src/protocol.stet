@@ -4,7 +4,7 @@ import ./scope { Scope }
 pub const max_name_size = 1024
 pub const max_line_size = max_name_size + 32  // There's room for any verb, and the line's end.
 
-pub type Request = watch(Text) | changed(Scope) | ping
+pub type Request = watch(Text) | changed(Scope) | skip_own(Bool) | ping
 
 // The answer to a request, and the notices that have to reach the client before it.
 pub data Reply {
@@ -26,6 +26,7 @@ pub fn parse_request(line: [u8]) -> Request? {
     "watch" if text != "" => :watch(text)
     "changed" if text != "" => :changed(Scope.name(text))
     "changed-prefix" => :changed(Scope.prefix(text))
+    "skip-own" if text is "on" | "off" => :skip_own(text == "on")
     "ping" if text == "" => :ping
     else => none
   }

@@ -5,12 +5,15 @@ test "each request is parsed" {
   expect parse_request("changed a*") == :changed(Scope.name("a*"))
   expect parse_request("changed-prefix a") == :changed(Scope.prefix("a"))
   expect parse_request(each("changed-prefix", "changed-prefix ")) == :changed(Scope.prefix(""))
+  expect parse_request("skip-own on") == :skip_own(true)
+  expect parse_request("skip-own off") == :skip_own(false)
   expect parse_request("ping") == :ping
 }
 
 test "a line with a missing, extra or unknown word is refused" {
   line = each("", "watch", "watch ", "watch a b", "watch  a", "changed", "ping a", "WATCH a")
   expect parse_request(line) is none
+  expect parse_request(each("skip-own", "skip-own yes")) is none
 }
 
 test "a name can't hold anything that a client might take for the end of a line" {
