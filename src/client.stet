@@ -21,6 +21,7 @@ pub fn Client.answer(edit self, request: Request) -> Reply {
   var folded: Text? = none
   match request {
     :watch(name) => folded = @watches.insert_or_fold(Scope.name(name), @allowance)
+    :unwatch(scope) => @watches.remove_within(scope)
     :skip_own(is_on) => @skips_own = is_on
     :changed(_) | :ping => {}
   }

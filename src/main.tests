@@ -71,6 +71,24 @@ test "a folded watch ends only when all of its prefix changes" {
   })
 }
 
+test "unwatching a name ends its own watch, but not a folded one that others need" {
+  with_server(() => {
+    exceed_allowance("app")
+    expect send("app", "unwatch cart:1\nunwatch user:10\nunwatch user:1\n") == "ok 2\nok 2\nok 2\n"
+    expect send("writer", "changed cart:1\nchanged user:11\n") == "ok 0\nok 0\n"
+    expect receive("app") == "stale user:11\n"
+  })
+}
+
+test "unwatching a prefix undoes a fold" {
+  with_server(() => {
+    exceed_allowance("app")
+    expect send("app", "unwatch-prefix user:\nwatch user:10\n") == "ok 2\nok 3\n"
+    expect send("writer", "changed user:11\nchanged user:10\n") == "ok 0\nok 0\n"
+    expect receive("app") == "stale user:10\n"
+  })
+}
+
 test "a writer that skips its own change still hears the next one from someone else" {
   with_server(() => {
     expect send("other", "watch a\n") == "ok 1\n"

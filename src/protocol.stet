@@ -4,7 +4,7 @@ import ./scope { Scope }
 pub const max_name_size = 1024
 pub const max_line_size = max_name_size + 32  // There's room for any verb, and the line's end.
 
-pub type Request = watch(Text) | changed(Scope) | skip_own(Bool) | ping
+pub type Request = watch(Text) | unwatch(Scope) | changed(Scope) | skip_own(Bool) | ping
 
 // The answer to a request, and the notices that have to reach the client before it.
 pub data Reply {
@@ -24,6 +24,8 @@ pub fn parse_request(line: [u8]) -> Request? {
 
   match verb {
     "watch" if text != "" => :watch(text)
+    "unwatch" if text != "" => :unwatch(Scope.name(text))
+    "unwatch-prefix" => :unwatch(Scope.prefix(text))
     "changed" if text != "" => :changed(Scope.name(text))
     "changed-prefix" => :changed(Scope.prefix(text))
     "skip-own" if text is "on" | "off" => :skip_own(text == "on")

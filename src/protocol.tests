@@ -2,6 +2,8 @@ import ./shorthand { scope_of }
 
 test "each request is parsed" {
   expect parse_request("watch user:é") == :watch("user:é")
+  expect parse_request("unwatch a") == :unwatch(Scope.name("a"))
+  expect parse_request("unwatch-prefix a") == :unwatch(Scope.prefix("a"))
   expect parse_request("changed a*") == :changed(Scope.name("a*"))
   expect parse_request("changed-prefix a") == :changed(Scope.prefix("a"))
   expect parse_request(each("changed-prefix", "changed-prefix ")) == :changed(Scope.prefix(""))
@@ -13,7 +15,7 @@ test "each request is parsed" {
 test "a line with a missing, extra or unknown word is refused" {
   line = each("", "watch", "watch ", "watch a b", "watch  a", "changed", "ping a", "WATCH a")
   expect parse_request(line) is none
-  expect parse_request(each("skip-own", "skip-own yes")) is none
+  expect parse_request(each("unwatch", "skip-own", "skip-own yes")) is none
 }
 
 test "a name can't hold anything that a client might take for the end of a line" {
