@@ -1,7 +1,7 @@
 // The state that all connections share. It's edited in place, because a draft from shared_state
 // would copy all of a client's watches for each request.
 import tasks
-import ./client { Allowance, Client }
+import ./client { Client, Limits }
 import ./protocol { Reply, Request }
 import ./scope { Scope }
 
@@ -9,9 +9,9 @@ const notice_added = tasks.Notify.new()
 
 pub shared port Hub = Broker { join, leave, handle, has_notices, take_notices }
 
-pub type Broker { allowance: Allowance, clients: Map<Int, Client> = Map(), next_id: Int = 0 }
+pub type Broker { limits: Limits, clients: Map<Int, Client> = Map(), next_id: Int = 0 }
 
-pub fn Broker.new(allowance: Allowance) -> Broker { Broker { allowance } }
+pub fn Broker.new(limits: Limits) -> Broker { Broker { limits } }
 
 // What a client's task waits on, to learn that it has notices to send.
 pub fn notice_signal(id: Int) -> tasks.Notify { notice_added.derive(id) }
@@ -20,7 +20,7 @@ pub fn notice_signal(id: Int) -> tasks.Notify { notice_added.derive(id) }
 pub fn Broker.join(edit self) -> Int {
   id = @next_id
   @next_id += 1
-  @clients[id] = Client(@allowance)
+  @clients[id] = Client(@limits)
   id
 }
 

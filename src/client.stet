@@ -3,24 +3,32 @@ import ./protocol { Reply, Request }
 import ./scope { Scope }
 import ./scope_set { ScopeSet }
 
-// How many watches a client may have.
+// How many watches, or unsent notices, a client may have.
 pub type Allowance = Int where 1 <= it <= 100_000
 
+pub data Limits {
+  watches: Allowance,
+
+  // Past this many, unsent notices are folded as watches are. So a client that falls behind drops
+  // more copies than it had to, but misses nothing and isn't disconnected by a burst.
+  notices: Allowance = 1000,
+}
+
 pub type Client {
-  pub readonly allowance: Allowance,
+  pub readonly limits: Limits,
   pub readonly skips_own: Bool = false,
   pub readonly watches: ScopeSet = ScopeSet(),
   pub readonly notices: ScopeSet = ScopeSet(),  // These have yet to be sent.
 }
 
-pub fn Client.new(allowance: Allowance) -> Client { Client { allowance } }
+pub fn Client.new(limits: Limits) -> Client { Client { limits } }
 
 // Does the part of a request that concerns only the client who sent it.
 pub fn Client.answer(edit self, request: Request) -> Reply {
   notices = @take_notices()
   var folded: Text? = none
   match request {
-    :watch(name) => folded = @watches.insert_or_fold(Scope.name(name), @allowance)
+    :watch(name) => folded = @watches.insert_or_fold(Scope.name(name), @limits.watches)
     :unwatch(scope) => @watches.remove_within(scope)
     :skip_own(is_on) => @skips_own = is_on
     :changed(_) | :ping => {}
@@ -37,7 +45,7 @@ pub fn Client.hear(edit self, change: Scope, is_own: Bool) -> Bool {
 
   // A folded watch that's wider than the change stays, for the other names that it stands for.
   @watches.remove_within(change)
-  @notices.insert(change)
+  _ = @notices.insert_or_fold(change, @limits.notices)
   true
 }
 

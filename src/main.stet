@@ -4,7 +4,7 @@ import net
 import tasks
 import server/listener
 import ./broker { Broker, Hub }
-import ./client { Allowance }
+import ./client { Allowance, Limits }
 import ./talk
 
 // Tells application servers which of their local copies went stale.
@@ -16,11 +16,12 @@ data Options is cli.Cli {
 // The exit code is 2 for a bad option, and 1 for any other failure.
 fn main() {
   Options { listen: address, allowance } = cli.read<Options>("broker")
-  with Hub = Broker(allowance) {
+  limits = Limits { watches: allowance }
+  with Hub = Broker(limits) {
     has_listened = listener.serve(
       address.host,
       address.port,
-      talk.options,
+      talk.options(limits),
       port => Console.line("listening on {address.line_with_port(port)}"),
       connection => talk.handle_connection(edit connection),
       talk.send_goodbye,

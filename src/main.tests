@@ -174,6 +174,23 @@ test "a notice doesn't wait for the rest of a request" {
   })
 }
 
+test "a client that stops reading delays no writer, and misses nothing when it resumes" {
+  with_server(() => {
+    exceed_allowance("app")
+    names = List.filled_by(1500, i => "user:1{i.zero_pad(4)}" + "x".repeat(300))
+    for batch in names.chunks(100) {
+      expect send("writer", batch.map(name => "changed {name}\n").join("")) == "ok 0\n".repeat(100)
+    }
+
+    heard = receive("app")
+    exact = Set.of(heard.lines().filter_map(line => Text(try line.strip_prefix("stale "))))
+    prefixes = heard.lines().filter_map(line => Text(try line.strip_prefix("stale-prefix ")))
+    expect exact.size + prefixes.size < names.size
+    expect names.all(name => exact.has(name) or prefixes.any(prefix => name.starts_with(prefix)))
+    expect send("app", "ping\n") == "ok 3\n"
+  })
+}
+
 test "a bad line closes the connection" {
   with_server(() => {
     line = each("eat pears", "watch " + "a".repeat(1025), "a".repeat(5000))
