@@ -1,0 +1,105 @@
+// Compares the broker with a slow model, through the lines that clients send and receive. The model
+// shares no code with the broker. It writes a name as "ab" and a prefix as "ab*", and compares them
+// by listing the names that they match.
+import random
+import sim
+
+// Requests use up to three letters. The fourth tells a prefix from the name with the same text.
+const letters: List<Text> = ["a", "è", "é"]
+const all_names: List<Text> = words_up_to(4)
+
+fn words_up_to(size: Int) -> List<Text> {
+  var words: List<Text> = [""]
+  if size == 0 { return words }
+  for rest in words_up_to(size - 1) { words.append(letters.map(letter => letter + rest)) }
+
+  words
+}
+
+fn matches(pattern: Str, name: Str) -> Bool {
+  if pattern.strip_suffix("*") is some(prefix) { name.starts_with(prefix) } else { name == pattern }
+}
+
+fn includes(outer: Str, inner: Str) -> Bool {
+  all_names.all(name => not matches(inner, name) or matches(outer, name))
+}
+
+type Model { allowance: Int, watches: List<Text> = [], skips_own: Bool = false, output: Text = "" }
+
+fn Model.forget(edit self, pattern: Str) { @watches.retain(watch => not includes(pattern, watch)) }
+
+fn Model.watch(edit self, name: Str) {
+  if not @watches.any(watch => matches(watch, name)) { @watches.push(name) }
+  if @watches.size <= @allowance { return }
+
+  shared = all_names.filter(prefix => @watches.count(watch => watch.starts_with(prefix)) >= 2)
+  narrowest = shared.min_by(prefix => (-prefix.size, prefix[..])) else panic("all share \"\"")
+  @forget("{narrowest}*")
+  @watches.push("{narrowest}*")
+  @output.add("folded {narrowest}\n")
+}
+
+fn Model.hear(edit self, change: Str) {
+  changed = all_names.filter(name => matches(change, name))
+  if not changed.any(name => @watches.any(watch => matches(watch, name))) { return }
+  @forget(change)
+  @output.add(match change.strip_suffix("*") {
+    some(prefix) => "stale-prefix {prefix}\n"
+    none => "stale {change}\n"
+  })
+}
+
+fn run_model(edit models: [Model], sender: Int, verb: Str, text: Str) {
+  pattern = if verb.ends_with("-prefix") { "{text}*" } else { "{text}" }
+  match verb.trim_suffix("-prefix") {
+    "watch" => models[sender].watch(text)
+    "unwatch" => models[sender].forget(pattern)
+    "skip-own" => models[sender].skips_own = text == "on"
+    "changed" => {
+      for id, edit model in models {
+        if id != sender or not model.skips_own { model.hear(pattern) }
+      }
+    }
+    else => panic("unknown verb")
+  }
+
+  models[sender].output.add("ok {models[sender].watches.size}\n")
+}
+
+// Most requests are watches, so that clients often reach their allowance.
+fn random_request(edit rng: random.Rng) -> (Text, Text) {
+  var name = ""
+  for _ in 0..=rng.below(3) { name.add(letters[rng.below(letters.size)]) }
+
+  prefix = if rng.below(8) == 0 { "" } else { name[..] }
+  match rng.below(16) {
+    0 => ("skip-own", if rng.below(3) == 0 { "off" } else { "on" })
+    1 => ("unwatch", name)
+    2 => ("unwatch-prefix", prefix)
+    3 => ("changed-prefix", prefix)
+    4..=6 => ("changed", name)
+    else => ("watch", name)
+  }
+}
+
+test "three clients are sent exactly what the model says" (seed: sim.Seed) {
+  var rng = random.new(seed)
+  allowance = 1 + rng.below(6)
+  var broker = Broker(Limits { watches: allowance })
+  var models = List.filled(3, Model { allowance })
+  ids = List.filled_by(3, _ => broker.join())
+
+  for _ in 0..200 {
+    sender = rng.below(3)
+    (verb, text) = random_request(edit rng)
+    run_model(edit models, sender, verb, text)
+    request = protocol.parse_request("{verb} {text}") else panic("the request is valid")
+    reply = protocol.format_reply(broker.handle(ids[sender], request))
+
+    for at, edit model in models {
+      pushed = protocol.format_notices(broker.take_notices(ids[at]))
+      expect model.output == if at == sender { reply + pushed } else { pushed }
+      model.output.clear()
+    }
+  }
+}
