@@ -1,8 +1,74 @@
-// Runs the built broker, whose path is in PROGRAM, on real sockets at the port in PORT.
+// Runs the built broker, whose path is in PROGRAM, on real sockets at the port in PORT. It uses the
+// default allowance, the longest names and many clients.
 import exec
 import net
 import settings
+import tasks
 import unix
+import server/listener
+
+const allowance = 1000
+const max_name_size = 1024
+
+// A client. It has to own the socket, which the connection only refers to.
+type Peer { socket: net.Conn, connection: listener.Connection }
+
+fn Peer.new(port: net.Port) -> Peer {
+  socket = net.connect("127.0.0.1", port)
+  connection = listener.wrap_outgoing(socket.id(), 30s)
+  Peer { socket, connection }
+}
+
+fn Peer.read_line(edit self) -> Text { @connection.read_line(2 * max_name_size).utf8_lossy() }
+
+// Sends a request, and returns the lines that came before its answer.
+fn Peer.ask(edit self, request: Str) -> List<Text> {
+  @connection.send("{request}\n")
+  var lines = List<Text>()
+  loop {
+    line = @read_line()
+    if line.strip_prefix("ok ")?.to_int() is some(count) {
+      if count > allowance { panic("a client is over its allowance") }
+      return lines
+    }
+
+    lines.push(line)
+  }
+}
+
+// Each client holds twice its allowance, and is pushed a notice for its first and last names.
+fn check_many_clients(port: net.Port) {
+  var apps = List.filled_by(100, _ => Peer(port)), writer = Peer(port)
+  tasks.each(edit apps, (_, app) => {
+    for i in 0..2 * allowance { _ = app.ask("watch user:{i}") }
+  })
+
+  for name in ["user:0", "user:1999"] {
+    _ = writer.ask("changed {name}")
+    for edit app in apps {
+      if app.read_line() != "stale {name}" { panic("a client missed a notice") }
+    }
+  }
+}
+
+// A client holds 20 MB of names, and reads nothing while they all change.
+fn check_slow_client(port: net.Port) {
+  var app = Peer(port), writer = Peer(port)
+  names = List.filled_by(20_000, i => "{i * 7919}".pad_start(max_name_size, 'x'))
+  for name in names { _ = app.ask("watch {name}") }
+  for name in names { _ = writer.ask("changed {name}") }
+
+  var held = Set.of(names)
+  for line in app.ask("ping") {
+    match line.cut(' ') {
+      ("stale", some(name)) => held.swap_remove(name)
+      ("stale-prefix", some(prefix)) => held.retain(name => not name.starts_with(prefix))
+      else => panic("a line isn't a notice")
+    }
+  }
+
+  if not held.is_empty() { panic("a slow client missed a notice") }
+}
 
 fn main() {
   program = Env.get("PROGRAM") else panic("PROGRAM isn't set")
@@ -12,9 +78,8 @@ fn main() {
     else panic("the server didn't start")
   if Exec.stream(server, :output)?.next() is none { panic("the server didn't start") }
 
-  client = net.connect("127.0.0.1", port)
-  client.add("ping\n".bytes)
-  if (client.next() else []) != "ok 0\n" { panic("no answer to a ping") }
+  check_many_clients(port)
+  check_slow_client(port)
 
   // On Windows, :term is a kill.
   stopped = exec.stop(server, :term, 10s)
