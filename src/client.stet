@@ -28,7 +28,10 @@ pub fn Client.answer(edit self, request: Request) -> Reply {
   notices = @take_notices()
   var folded: Text? = none
   match request {
-    :watch(name) => folded = @watches.insert_or_fold(Scope.name(name), @limits.watches)
+    :watch(name) => {
+      @watches.insert(Scope.name(name))
+      folded = @watches.fold_if_over(@limits.watches)
+    }
     :unwatch(scope) => @watches.remove_within(scope)
     :skip_own(is_on) => @skips_own = is_on
     :changed(_) | :ping => {}
@@ -45,7 +48,8 @@ pub fn Client.hear(edit self, change: Scope, is_own: Bool) -> Bool {
 
   // A folded watch that's wider than the change stays, for the other names that it stands for.
   @watches.remove_within(change)
-  _ = @notices.insert_or_fold(change, @limits.notices)
+  @notices.insert(change)
+  _ = @notices.fold_if_over(@limits.notices)
   true
 }
 

@@ -7,8 +7,17 @@ pub fn Scope.name(take text: Text) -> Scope { Scope { text, is_prefix: false } }
 // The empty prefix matches every name.
 pub fn Scope.prefix(take text: Text) -> Scope { Scope { text, is_prefix: true } }
 
+// What a scope means. The claims are in these terms.
+pub spec fn Scope.matches(self, name: Str) -> Bool {
+  if @is_prefix { name.starts_with(@text) } else { name == @text }
+}
+
 // True if every name that `other` matches is matched by this scope too.
 pub fn Scope.contains(self, other: Scope) -> Bool {
+  claim every name: Text {
+    if result and other.matches(name) { @matches(name) }
+  }
+
   if @is_prefix {
     other.text.starts_with(@text)
   } else {
@@ -17,4 +26,14 @@ pub fn Scope.contains(self, other: Scope) -> Bool {
 }
 
 // True if some name is matched by both. Two scopes never overlap in part.
-pub fn Scope.overlaps(self, other: Scope) -> Bool { @contains(other) or other.contains(self) }
+pub fn Scope.overlaps(self, other: Scope) -> Bool {
+  claim every name: Text {
+    if @matches(name) and other.matches(name) { result }
+  }
+
+  claim if result {
+    any name: Text { @matches(name) and other.matches(name) }
+  }
+
+  @contains(other) or other.contains(self)
+}

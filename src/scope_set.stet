@@ -3,11 +3,37 @@
 import ./scope { Scope }
 
 pub type ScopeSet { pub readonly scopes: List<Scope> = [] }
+  claim every j in 0..@scopes.size {
+    every i in 0..j { precedes(@scopes[i], @scopes[j]) }
+  }
+
+spec fn precedes(first: Scope, second: Scope) -> Bool {
+  first.text < second.text and not first.contains(second)
+}
+
+pub spec fn ScopeSet.covers(self, name: Str) -> Bool {
+  any member in @scopes { member.matches(name) }
+}
+
+pub spec fn has_two_within(scopes: [Scope], outer: Scope) -> Bool {
+  any j in 0..scopes.size {
+    any i in 0..j { outer.contains(scopes[i]) and outer.contains(scopes[j]) }
+  }
+}
+
+// Two of the scopes start with `prefix`, and no two share a longer one.
+pub spec fn is_narrowest_fold(scopes: [Scope], prefix: Text) -> Bool {
+  has_two_within(scopes, Scope.prefix(prefix)) and every other: Text {
+    if has_two_within(scopes, Scope.prefix(other)) { other.size <= prefix.size }
+  }
+}
 
 pub fn ScopeSet.new() -> ScopeSet { ScopeSet {} }
 
 // True if `scope` matches some name in the set.
 pub fn ScopeSet.overlaps(self, scope: Scope) -> Bool {
+  claim result == any member in @scopes { member.overlaps(scope) }
+
   at = @position(scope)
   (at > 0 and @scopes[at - 1].contains(scope))
     or (at < @scopes.size and @scopes[at].overlaps(scope))
@@ -15,6 +41,15 @@ pub fn ScopeSet.overlaps(self, scope: Scope) -> Bool {
 
 // Adds the names that `scope` matches. It takes the place of any scopes that it contains.
 pub fn ScopeSet.insert(edit self, scope: Scope) {
+  claim every name: Text {
+    @covers(name) == ((old self).covers(name) or scope.matches(name))
+  }
+
+  claim every member in @scopes { member == scope or (old @scopes).has(member) }
+  claim @scopes.size <= old @scopes.size + 1
+  claim if any member in old @scopes { member.contains(scope) } { @scopes == old @scopes }
+  claim if has_two_within(old @scopes, scope) { @scopes.size < old @scopes.size }
+
   at = @position(scope)
   if at > 0 and @scopes[at - 1].contains(scope) { return }
   if at < @scopes.size and @scopes[at].contains(scope) { return }
@@ -24,16 +59,28 @@ pub fn ScopeSet.insert(edit self, scope: Scope) {
 
 // Removes the scopes that `scope` contains. A wider one stays, since it stands for other names too.
 pub fn ScopeSet.remove_within(edit self, scope: Scope) {
+  claim every member in old @scopes { scope.contains(member) or @scopes.has(member) }
+  claim every member in @scopes { (old @scopes).has(member) and not scope.contains(member) }
+
   at = @position(scope)
   @scopes.remove_range(at, @end_of_run(scope, at))
 }
 
-// Inserts `scope`, and folds if the set would then have more than `limit` scopes. Returns the
-// prefix that it folded to.
-pub fn ScopeSet.insert_or_fold(edit self, scope: Scope, limit: Int) -> Text? {
+// If there are more than `limit` scopes, replaces the closest ones with the prefix that they share,
+// and returns it. That saves at least one place, so call it after each insert.
+pub fn ScopeSet.fold_if_over(edit self, limit: Int) -> Text? {
   require limit >= 1
+  claim (result is none) == (old @scopes.size <= limit)
+  claim if result is none { self == old self } else { @scopes.size < old @scopes.size }
+  claim if result is some(prefix) { is_narrowest_fold(old @scopes, prefix) }
 
-  @insert(scope)
+  // No name is lost, and the only new ones are under the prefix.
+  claim if result is some(prefix) {
+    every name: Text {
+      @covers(name) == ((old self).covers(name) or name.starts_with(prefix))
+    }
+  }
+
   if @scopes.size <= limit { return none }
   prefix = @narrowest_shared_prefix()
   @insert(Scope.prefix(prefix))
@@ -44,24 +91,54 @@ pub fn ScopeSet.insert_or_fold(edit self, scope: Scope, limit: Int) -> Text? {
 // two neighbors.
 fn ScopeSet.narrowest_shared_prefix(self) -> Text {
   require @scopes.size >= 2
+  claim is_narrowest_fold(@scopes, result)
 
   var longest: Str = ""
   for at in 1..@scopes.size {
-    shared = @scopes[at - 1].text.common_prefix(@scopes[at].text)
+    invariant every i in 1..at {
+      every other: Text {
+        if @scopes[i - 1].text.starts_with(other) and @scopes[i].text.starts_with(other) {
+          other.size <= longest.size
+        }
+      }
+    }
+
+    shared = shared_prefix(@scopes[at - 1].text, @scopes[at].text)
     if shared.size > longest.size { longest = shared }
   }
 
   longest
 }
 
+// Like `Str.common_prefix`, which doesn't claim that its result is the longest.
+fn shared_prefix(first: Str, second: Str) -> Str {
+  claim first.starts_with(result) and second.starts_with(result)
+  claim every other: Text {
+    if first.starts_with(other) and second.starts_with(other) { other.size <= result.size }
+  } by {
+    utf8_match(first, other, 0)
+  }
+
+  var size = first.bytes.common_prefix(second.bytes).size
+  while not first.is_boundary(size) { size -= 1 }
+
+  first[..size]
+}
+
 // Where `scope` belongs in the order.
 fn ScopeSet.position(self, scope: Scope) -> Int {
+  claim 0 <= result <= @scopes.size
+  claim every i, member in @scopes { (i < result) == (member.text < scope.text) }
+
   @scopes.partition_point(member => member.text < scope.text)
 }
 
 // Where the scopes that `scope` contains end, given its position.
 fn ScopeSet.end_of_run(self, scope: Scope, start: Int) -> Int {
   require 0 <= start <= @scopes.size
+  proved require every i, member in @scopes { (i < start) == (member.text < scope.text) }
+  claim start <= result <= @scopes.size
+  claim every i, member in @scopes { scope.contains(member) == (start <= i < result) }
 
   var end = start
   while end < @scopes.size and scope.contains(@scopes[end]) { end += 1 }

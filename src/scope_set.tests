@@ -40,7 +40,10 @@ test "removing takes only the scopes that are wholly covered" {
 // Inserts the words one by one, within the limit.
 fn folded(words: Str, limit: Int) -> Text {
   var set = ScopeSet()
-  for word in words.words() { _ = set.insert_or_fold(scope_of(word), limit) }
+  for word in words.words() {
+    set.insert(scope_of(word))
+    _ = set.fold_if_over(limit)
+  }
 
   show(set.scopes)
 }
