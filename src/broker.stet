@@ -1,5 +1,7 @@
 // The state that all connections share. It's edited in place, because a draft from shared_state
-// would copy all of a client's watches for each request.
+// would copy all of a client's watches for each request. A panic here would end the process.
+must only panic explicitly
+
 import tasks
 import ./client { Client, Limits }
 import ./protocol { Reply, Request }
@@ -10,6 +12,7 @@ const notice_added = tasks.Notify.new()
 pub shared port Hub = Broker { join, leave, handle, has_notices, take_notices }
 
 pub type Broker { limits: Limits, clients: Map<Int, Client> = Map(), next_id: Int = 0 }
+  claim every id, client in @clients { id < @next_id and client.limits == @limits }
 
 pub fn Broker.new(limits: Limits) -> Broker { Broker { limits } }
 
@@ -18,6 +21,8 @@ pub fn notice_signal(id: Int) -> tasks.Notify { notice_added.derive(id) }
 
 // Returns the new client's id, which is never used again.
 pub fn Broker.join(edit self) -> Int {
+  claim not (old @clients).has(result) and @clients.has(result)
+
   id = @next_id
   @next_id += 1
   @clients[id] = Client(@limits)
@@ -29,6 +34,27 @@ pub fn Broker.leave(edit self, id: Int) { @clients.swap_remove(id) }
 // The reply is made in the same step as the request, so a notice that comes before the answer to a
 // watch is never about a later change.
 pub fn Broker.handle(edit self, sender: Int, request: Request) -> Reply {
+  claim every _, client in @clients { client.watches.scopes.size <= @limits.watches }
+  claim if request is :watch(name) { @clients[sender].held.has(name) }
+
+  // Everyone else who holds a changed name has a notice waiting, whether or not they skip their
+  // own.
+  claim if request is :changed(change) {
+    every id, client in old @clients {
+      every name: Text {
+        if id != sender and client.held.has(name) and change.matches(name) {
+          @clients[id].notices.covers(name)
+        }
+      }
+    }
+  }
+
+  // A writer's skipped change costs it no watch, and adds no notice.
+  claim if request is :changed(_) and (old @clients)[sender].skips_own {
+    @clients[sender].watches == (old @clients)[sender].watches
+      and result.notices == (old @clients)[sender].notices.scopes
+  }
+
   if request is :changed(change) { @announce(sender, change) }
   @client(sender).answer(request)
 }

@@ -19,20 +19,46 @@ pub type Client {
   pub readonly skips_own: Bool = false,
   pub readonly watches: ScopeSet = ScopeSet(),
   pub readonly notices: ScopeSet = ScopeSet(),  // These have yet to be sent.
+
+  // The names that the client may have copies of: it has watched them, and has neither unwatched
+  // them nor been sent a notice since. Only proofs use this, so it takes no memory.
+  pub readonly held: ProofOnly<List<Text>> = proof_only([]),
 }
+  claim @watches.scopes.size <= @limits.watches
+  claim @notices.scopes.size <= @limits.notices
+
+  // The broker never loses track of a copy: it's still watched, or its notice is on the way.
+  claim every name: Text {
+    if @held.has(name) { @watches.covers(name) or @notices.covers(name) }
+  }
 
 pub fn Client.new(limits: Limits) -> Client { Client { limits } }
 
 // Does the part of a request that concerns only the client who sent it.
 pub fn Client.answer(edit self, request: Request) -> Reply {
+  claim result.notices == old @notices.scopes and result.watch_count == @watches.scopes.size
+  claim if request is :watch(name) { @held.has(name) and @watches.covers(name) }
+  claim @skips_own == if request is :skip_own(is_on) { is_on } else { old @skips_own }
+
+  // Watches are widened only when there's no room for another.
+  claim if old @watches.scopes.size < @limits.watches {
+    every name: Text {
+      if @watches.covers(name) { (old @watches).covers(name) or request == :watch(name) }
+    }
+  }
+
   notices = @take_notices()
   var folded: Text? = none
   match request {
     :watch(name) => {
       @watches.insert(Scope.name(name))
       folded = @watches.fold_if_over(@limits.watches)
+      @held = proof_only(@held + [name])
     }
-    :unwatch(scope) => @watches.remove_within(scope)
+    :unwatch(scope) => {
+      @watches.remove_within(scope)
+      @held = proof_only(@held.filter(name => not scope.matches(name)))
+    }
     :skip_own(is_on) => @skips_own = is_on
     :changed(_) | :ping => {}
   }
@@ -42,6 +68,24 @@ pub fn Client.answer(edit self, request: Request) -> Reply {
 
 // Adds a notice if the change touches a watch, and returns whether it did.
 pub fn Client.hear(edit self, change: Scope, is_own: Bool) -> Bool {
+  spec is_skipped = is_own and old @skips_own
+  claim result == (not is_skipped and any watch in old @watches.scopes { watch.overlaps(change) })
+  claim result or identical(self, old self)
+
+  // No notice is missed, and none that's waiting is lost.
+  claim every name: Text {
+    if (old @held).has(name) and change.matches(name) and not is_skipped { @notices.covers(name) }
+  }
+
+  claim every name: Text {
+    if (old @notices).covers(name) { @notices.covers(name) }
+  }
+
+  // A watch on a single name fires once.
+  claim if result {
+    every watch in @watches.scopes { watch.is_prefix or not change.matches(watch.text) }
+  }
+
   // A skipped change mustn't use up the watch, since the writer keeps its copy.
   if is_own and @skips_own { return false }
   if not @watches.overlaps(change) { return false }
@@ -53,4 +97,9 @@ pub fn Client.hear(edit self, change: Scope, is_own: Bool) -> Bool {
   true
 }
 
-pub fn Client.take_notices(edit self) -> List<Scope> { replace(edit @notices, ScopeSet()).scopes }
+pub fn Client.take_notices(edit self) -> List<Scope> {
+  claim result == old @notices.scopes and @notices.scopes.is_empty()
+
+  @held = proof_only(@held.filter(name => not @notices.covers(name)))
+  replace(edit @notices, ScopeSet()).scopes
+}

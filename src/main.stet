@@ -1,4 +1,6 @@
 // Starts the broker. README.md describes its options and its protocol.
+must only panic explicitly
+
 import cli
 import net
 import tasks

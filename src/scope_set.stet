@@ -59,6 +59,10 @@ pub fn ScopeSet.insert(edit self, scope: Scope) {
 
 // Removes the scopes that `scope` contains. A wider one stays, since it stands for other names too.
 pub fn ScopeSet.remove_within(edit self, scope: Scope) {
+  claim every name: Text {
+    if (old self).covers(name) { @covers(name) or scope.matches(name) }
+  }
+
   claim every member in old @scopes { scope.contains(member) or @scopes.has(member) }
   claim every member in @scopes { (old @scopes).has(member) and not scope.contains(member) }
 
@@ -75,6 +79,10 @@ pub fn ScopeSet.fold_if_over(edit self, limit: Int) -> Text? {
   claim if result is some(prefix) { is_narrowest_fold(old @scopes, prefix) }
 
   // No name is lost, and the only new ones are under the prefix.
+  claim every name: Text {
+    if (old self).covers(name) { @covers(name) }
+  }
+
   claim if result is some(prefix) {
     every name: Text {
       @covers(name) == ((old self).covers(name) or name.starts_with(prefix))
