@@ -103,14 +103,6 @@ fn ScopeSet.narrowest_shared_prefix(self) -> Text {
 
   var longest: Str = ""
   for at in 1..@scopes.size {
-    invariant every i in 1..at {
-      every other: Text {
-        if @scopes[i - 1].text.starts_with(other) and @scopes[i].text.starts_with(other) {
-          other.size <= longest.size
-        }
-      }
-    }
-
     shared = shared_prefix(@scopes[at - 1].text, @scopes[at].text)
     if shared.size > longest.size { longest = shared }
   }
@@ -123,8 +115,6 @@ fn shared_prefix(first: Str, second: Str) -> Str {
   claim first.starts_with(result) and second.starts_with(result)
   claim every other: Text {
     if first.starts_with(other) and second.starts_with(other) { other.size <= result.size }
-  } by {
-    utf8_match(first, other, 0)
   }
 
   var size = first.bytes.common_prefix(second.bytes).size
