@@ -37,8 +37,15 @@ pub fn Broker.handle(edit self, sender: Int, request: Request) -> Reply {
   claim every _, client in @clients { client.watches.scopes.size <= @limits.watches }
   claim if request is :watch(name) { @clients[sender].held.has(name) }
 
-  // Everyone else who holds a changed name has a notice waiting, whether or not they skip their
-  // own.
+  // Nobody's request disconnects another client, or alters what it holds or skips.
+  claim every id, client in old @clients {
+    id == sender
+      or (@clients.get(id) is some(after)
+        and after.held == client.held
+        and after.skips_own == client.skips_own)
+  }
+
+  // Everyone else who holds a changed name has a notice waiting, even if they skip their own.
   claim if request is :changed(change) {
     every id, client in old @clients {
       every name: Text {
