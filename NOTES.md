@@ -16,3 +16,18 @@
 4. My watch on a single name fires once, and is then forgotten.
 5. My watches are widened only when I exceed my allowance, and then to the narrowest shared prefix.
 6. I'm not told of a change that touches none of my watches.
+
+## Other rules
+- If several shared prefixes are equally long, the first in byte order is folded.
+- A folded prefix never ends in the middle of a character.
+- Unwatching a name under a folded watch does nothing, since other names may need that watch.
+- Notices that wait together are sent in byte order, and those that repeat or overlap are merged.
+- A `stale-prefix` may be wider than the client's watches. One that was folded for a slow client
+  may also cover names that didn't change, and their watches stay.
+- An empty prefix is sent with its space, as in `stale-prefix `. A request may leave the space out.
+- Names are compared byte for byte. Unicode's line and paragraph separators and its marks of
+  direction count as control characters.
+- A request may end in LF or CR LF. Any line that isn't a valid request ends the connection.
+- A client has 60 s to send its first request, and after that may stay silent between requests
+  forever. It's disconnected if it stalls for 60 s within a line, or while a write to it is blocked.
+- Nothing is saved. A restart ends every connection, so every client drops its copies.
