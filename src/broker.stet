@@ -5,7 +5,7 @@ must only panic explicitly
 import tasks
 import ./client { Client, Limits }
 import ./protocol { Reply, Request }
-import ./scope { Scope }
+import ./scope { Scope, any_matches }
 
 const notice_added = tasks.Notify.new()
 
@@ -36,6 +36,11 @@ pub fn Broker.leave(edit self, id: Int) { @clients.swap_remove(id) }
 pub fn Broker.handle(edit self, sender: Int, request: Request) -> Reply {
   claim every _, client in @clients { client.watches.scopes.size <= @limits.watches }
   claim if request is :watch(name) { @clients[sender].held.has(name) }
+
+  // The sender goes on holding each name until it gives it up, or is sent a notice for it.
+  claim every name: Text {
+    @clients[sender].held.has(name) == (old @clients)[sender].holds_after(request, result, name)
+  }
 
   // Nobody's request disconnects another client, or alters what it holds or skips.
   claim every id, client in old @clients {
@@ -68,7 +73,15 @@ pub fn Broker.handle(edit self, sender: Int, request: Request) -> Reply {
 
 pub fn Broker.has_notices(self, id: Int) -> Bool { not @client(id).notices.scopes.is_empty() }
 
-pub fn Broker.take_notices(edit self, id: Int) -> List<Scope> { @client(id).take_notices() }
+pub fn Broker.take_notices(edit self, id: Int) -> List<Scope> {
+  // A name only stops being held if its notice is among those to be sent.
+  claim every name: Text {
+    @clients[id].held.has(name)
+      == ((old @clients)[id].held.has(name) and not any_matches(result, name))
+  }
+
+  @client(id).take_notices()
+}
 
 fn Broker.announce(edit self, writer: Int, change: Scope) {
   for id, edit client in @clients {

@@ -1,6 +1,6 @@
 // What the broker knows about one client, and the rules for what that client is told.
 import ./protocol { Reply, Request }
-import ./scope { Scope }
+import ./scope { Scope, any_matches }
 import ./scope_set { ScopeSet }
 
 // How many watches, or unsent notices, a client may have.
@@ -34,10 +34,22 @@ pub type Client {
 
 pub fn Client.new(limits: Limits) -> Client { Client { limits } }
 
+// What it means to hold a name, once a request has had its reply. A notice in the reply comes
+// before the answer, so it doesn't end a watch that the request makes.
+pub spec fn Client.holds_after(self, request: Request, reply: Reply, name: Text) -> Bool {
+  is_given_up = request is :unwatch(scope) and scope.matches(name)
+  request == :watch(name)
+    or (@held.has(name) and not is_given_up and not any_matches(reply.notices, name))
+}
+
 // Does the part of a request that concerns only the client who sent it.
 pub fn Client.answer(edit self, request: Request) -> Reply {
   claim result.notices == old @notices.scopes and result.watch_count == @watches.scopes.size
   claim if request is :watch(name) { @held.has(name) and @watches.covers(name) }
+  claim every name: Text {
+    @held.has(name) == (old self).holds_after(request, result, name)
+  }
+
   claim @skips_own == if request is :skip_own(is_on) { is_on } else { old @skips_own }
 
   // Watches are widened only when there's no room for another.

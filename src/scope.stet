@@ -12,6 +12,10 @@ pub spec fn Scope.matches(self, name: Str) -> Bool {
   if @is_prefix { name.starts_with(@text) } else { name == @text }
 }
 
+pub spec fn any_matches(scopes: [Scope], name: Str) -> Bool {
+  any scope in scopes { scope.matches(name) }
+}
+
 // True if every name that `other` matches is matched by this scope too.
 pub fn Scope.contains(self, other: Scope) -> Bool {
   claim every name: Text {

@@ -1,6 +1,6 @@
 // A set of names, kept as sorted scopes that don't overlap. The scopes under a prefix are then
 // neighbors, and a binary search finds them.
-import ./scope { Scope }
+import ./scope { Scope, any_matches }
 
 pub type ScopeSet { pub readonly scopes: List<Scope> = [] }
   claim every j in 0..@scopes.size {
@@ -11,9 +11,7 @@ spec fn precedes(first: Scope, second: Scope) -> Bool {
   first.text < second.text and not first.contains(second)
 }
 
-pub spec fn ScopeSet.covers(self, name: Str) -> Bool {
-  any member in @scopes { member.matches(name) }
-}
+pub spec fn ScopeSet.covers(self, name: Str) -> Bool { any_matches(@scopes, name) }
 
 pub spec fn has_two_within(scopes: [Scope], outer: Scope) -> Bool {
   any j in 0..scopes.size {
