@@ -34,12 +34,28 @@ pub fn Broker.leave(edit self, id: Int) { @clients.swap_remove(id) }
 // The reply is made in the same step as the request, so a notice that comes before the answer to a
 // watch is never about a later change.
 pub fn Broker.handle(edit self, sender: Int, request: Request) -> Reply {
+  spec before = (old @clients)[sender]
   claim every _, client in @clients { client.watches.scopes.size <= @limits.watches }
   claim if request is :watch(name) { @clients[sender].held.has(name) }
+  claim result.watch_count == @clients[sender].watches.scopes.size
+  claim @clients[sender].notices.scopes.is_empty()  // They're in the reply, and aren't sent twice.
+  claim @clients[sender].skips_own
+    == if request is :skip_own(is_on) { is_on } else { before.skips_own }
 
   // The sender goes on holding each name until it gives it up, or is sent a notice for it.
   claim every name: Text {
-    @clients[sender].held.has(name) == (old @clients)[sender].holds_after(request, result, name)
+    @clients[sender].held.has(name) == before.holds_after(request, result, name)
+  }
+
+  // The harm, without `held`: a watch is never lost unless it's unwatched or its change is
+  // reported.
+  claim every name: Text {
+    if before.watches.covers(name) and not @clients[sender].watches.covers(name) {
+      (request is :unwatch(scope) and scope.matches(name))
+        or (request is :changed(change)
+          and change.matches(name)
+          and any_matches(result.notices, name))
+    }
   }
 
   // Nobody's request disconnects another client, or alters what it holds or skips.
@@ -61,10 +77,42 @@ pub fn Broker.handle(edit self, sender: Int, request: Request) -> Reply {
     }
   }
 
+  // A change reaches all who watch it, including a writer that doesn't skip. The watches that it
+  // covers are used up, so one on a single name fires once, and the rest stay.
+  claim if request is :changed(change) {
+    every id, client in old @clients {
+      after = @clients[id]
+      notices = if id == sender { result.notices } else { after.notices.scopes }
+      if client.is_owed_notice(change, is_own: id == sender) {
+        client.is_told(notices, change) and after.watches.is_without(client.watches, change)
+      }
+    }
+  }
+
+  // Nobody is left with a watch on a name that has just changed, unless it skipped the change.
+  claim if request is :changed(change) {
+    every id, client in @clients {
+      (id == sender and before.skips_own) or every watch in client.watches.scopes {
+        watch.is_prefix or not change.matches(watch.text)
+      }
+    }
+  }
+
+  // A client that isn't owed a notice is left exactly as it was.
+  claim every id, client in old @clients {
+    is_owed = request is :changed(change) and client.is_owed_notice(change, is_own: id == sender)
+    if not is_owed and id != sender { identical(@clients[id], client) }
+  }
+
+  // A sender that isn't owed one is only sent what was already waiting.
+  claim if not (request is :changed(change) and before.is_owed_notice(change, is_own: true)) {
+    result.notices == before.notices.scopes
+      and (request is :watch(_) | :unwatch(_) or @clients[sender].watches == before.watches)
+  }
+
   // A writer's skipped change costs it no watch, and adds no notice.
-  claim if request is :changed(_) and (old @clients)[sender].skips_own {
-    @clients[sender].watches == (old @clients)[sender].watches
-      and result.notices == (old @clients)[sender].notices.scopes
+  claim if request is :changed(_) and before.skips_own {
+    @clients[sender].watches == before.watches and result.notices == before.notices.scopes
   }
 
   if request is :changed(change) { @announce(sender, change) }
@@ -84,6 +132,11 @@ pub fn Broker.take_notices(edit self, id: Int) -> List<Scope> {
 }
 
 fn Broker.announce(edit self, writer: Int, change: Scope) {
+  claim every id: Int { @clients.has(id) == (old @clients).has(id) }
+  claim every id, client in old @clients {
+    @clients[id].has_heard(client, change, is_own: id == writer)
+  }
+
   for id, edit client in @clients {
     if client.hear(change, is_own: id == writer) { notice_signal(id).wake_all() }
   }

@@ -78,11 +78,40 @@ pub fn Client.answer(edit self, request: Request) -> Reply {
   Reply { notices, folded, watch_count: @watches.scopes.size }
 }
 
+// True if the change is to a name that the client watches, and isn't one that it skips.
+pub spec fn Client.is_owed_notice(self, change: Scope, is_own: Bool) -> Bool {
+  not (is_own and @skips_own) and any name: Text { change.matches(name) and @watches.covers(name) }
+}
+
+// True if `notices` report the change and all that was waiting. They report nothing else, unless
+// the client had no room for another.
+pub spec fn Client.is_told(self, notices: [Scope], change: Scope) -> Bool {
+  every name: Text {
+    if change.matches(name) or @notices.covers(name) {
+      any_matches(notices, name)
+    } else {
+      @notices.scopes.size == @limits.notices or not any_matches(notices, name)
+    }
+  }
+}
+
+// All that a change does to a client, which was `before`.
+pub spec fn Client.has_heard(self, before: Client, change: Scope, is_own: Bool) -> Bool {
+  opaque
+  if not before.is_owed_notice(change, is_own) { return identical(self, before) }
+  before.is_told(@notices.scopes, change)
+    and @watches.is_without(before.watches, change)
+    and @held == before.held
+    and @skips_own == before.skips_own
+}
+
 // Adds a notice if the change touches a watch, and returns whether it did.
 pub fn Client.hear(edit self, change: Scope, is_own: Bool) -> Bool {
   spec is_skipped = is_own and old @skips_own
   claim result == (not is_skipped and any watch in old @watches.scopes { watch.overlaps(change) })
+  claim result == (old self).is_owed_notice(change, is_own)
   claim result or identical(self, old self)
+  claim @has_heard(old self, change, is_own)
 
   // No notice is missed, and none that's waiting is lost.
   claim every name: Text {

@@ -22,6 +22,9 @@ pub fn Scope.contains(self, other: Scope) -> Bool {
     if result and other.matches(name) { @matches(name) }
   }
 
+  // A prefix matches endlessly many names, so a single name never contains one.
+  claim result == (@matches(other.text) and (@is_prefix or not other.is_prefix))
+
   if @is_prefix {
     other.text.starts_with(@text)
   } else {

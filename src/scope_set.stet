@@ -13,6 +13,13 @@ spec fn precedes(first: Scope, second: Scope) -> Bool {
 
 pub spec fn ScopeSet.covers(self, name: Str) -> Bool { any_matches(@scopes, name) }
 
+// True if the set is `before`, less just the scopes that `removed` contains.
+pub spec fn ScopeSet.is_without(self, before: ScopeSet, removed: Scope) -> Bool {
+  every member: Scope {
+    @scopes.has(member) == (before.scopes.has(member) and not removed.contains(member))
+  }
+}
+
 pub spec fn has_two_within(scopes: [Scope], outer: Scope) -> Bool {
   any j in 0..scopes.size {
     any i in 0..j { outer.contains(scopes[i]) and outer.contains(scopes[j]) }
@@ -61,6 +68,7 @@ pub fn ScopeSet.remove_within(edit self, scope: Scope) {
     if (old self).covers(name) { @covers(name) or scope.matches(name) }
   }
 
+  claim @is_without(old self, scope)
   claim every member in old @scopes { scope.contains(member) or @scopes.has(member) }
   claim every member in @scopes { (old @scopes).has(member) and not scope.contains(member) }
 
