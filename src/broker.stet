@@ -42,6 +42,15 @@ pub fn Broker.handle(edit self, sender: Int, request: Request) -> Reply {
   claim @clients[sender].skips_own
     == if request is :skip_own(is_on) { is_on } else { before.skips_own }
 
+  // Only a watch that's over the allowance causes a fold, which is the narrowest and is reported.
+  claim if request is :watch(name) {
+    @clients[sender].has_watched(before, name, result.folded)
+  } else {
+    result.folded is none
+  }
+
+  claim if request is :unwatch(scope) { @clients[sender].watches.is_without(before.watches, scope) }
+
   // The sender goes on holding each name until it gives it up, or is sent a notice for it.
   claim every name: Text {
     @clients[sender].held.has(name) == before.holds_after(request, result, name)
@@ -135,6 +144,14 @@ fn Broker.announce(edit self, writer: Int, change: Scope) {
   claim every id: Int { @clients.has(id) == (old @clients).has(id) }
   claim every id, client in old @clients {
     @clients[id].has_heard(client, change, is_own: id == writer)
+  }
+
+  claim every id, client in old @clients {
+    every name: Text {
+      if client.watches.covers(name) and not @clients[id].watches.covers(name) {
+        change.matches(name) and @clients[id].notices.covers(name)
+      }
+    }
   }
 
   for id, edit client in @clients {

@@ -1,7 +1,7 @@
 // What the broker knows about one client, and the rules for what that client is told.
 import ./protocol { Reply, Request }
 import ./scope { Scope, any_matches }
-import ./scope_set { ScopeSet }
+import ./scope_set { ScopeSet, is_narrowest_fold }
 
 // How many watches, or unsent notices, a client may have.
 pub type Allowance = Int where 1 <= it <= 100_000
@@ -42,6 +42,23 @@ pub spec fn Client.holds_after(self, request: Request, reply: Reply, name: Text)
     or (@held.has(name) and not is_given_up and not any_matches(reply.notices, name))
 }
 
+// All that a watch on `name` does to the watches of a client, which was `before`. They're folded
+// only if there's no room for the name, and then they widen by just the narrowest shared prefix.
+pub spec fn Client.has_watched(self, before: Client, name: Text, folded: Text?) -> Bool {
+  opaque
+  is_over = before.watches.scopes.size == before.limits.watches and not before.watches.covers(name)
+  is_fold_right = match folded {
+    some(prefix) =>
+      is_over and is_narrowest_fold(before.watches.scopes + [Scope.name(name)], prefix)
+    none => not is_over
+  }
+
+  is_fold_right and every other: Text {
+    is_added = other == name or (folded is some(prefix) and other.starts_with(prefix))
+    @watches.covers(other) == (before.watches.covers(other) or is_added)
+  }
+}
+
 // Does the part of a request that concerns only the client who sent it.
 pub fn Client.answer(edit self, request: Request) -> Reply {
   claim result.notices == old @notices.scopes and result.watch_count == @watches.scopes.size
@@ -57,6 +74,19 @@ pub fn Client.answer(edit self, request: Request) -> Reply {
     every name: Text {
       if @watches.covers(name) { (old @watches).covers(name) or request == :watch(name) }
     }
+  }
+
+  // Whatever is folded, only unwatching a name stops it from being watched.
+  claim every name: Text {
+    if (old @watches).covers(name) {
+      @watches.covers(name) or (request is :unwatch(scope) and scope.matches(name))
+    }
+  }
+
+  claim match request {
+    :watch(name) => @has_watched(old self, name, result.folded)
+    :unwatch(scope) => result.folded is none and @watches.is_without(old @watches, scope)
+    :changed(_) | :skip_own(_) | :ping => result.folded is none and @watches == old @watches
   }
 
   notices = @take_notices()
@@ -120,6 +150,10 @@ pub fn Client.hear(edit self, change: Scope, is_own: Bool) -> Bool {
 
   claim every name: Text {
     if (old @notices).covers(name) { @notices.covers(name) }
+  }
+
+  claim every name: Text {
+    if (old @watches).covers(name) { @watches.covers(name) or change.matches(name) }
   }
 
   // A watch on a single name fires once.

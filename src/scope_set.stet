@@ -21,8 +21,10 @@ pub spec fn ScopeSet.is_without(self, before: ScopeSet, removed: Scope) -> Bool 
 }
 
 pub spec fn has_two_within(scopes: [Scope], outer: Scope) -> Bool {
-  any j in 0..scopes.size {
-    any i in 0..j { outer.contains(scopes[i]) and outer.contains(scopes[j]) }
+  any first in scopes {
+    any second in scopes {
+      first != second and outer.contains(first) and outer.contains(second)
+    }
   }
 }
 
