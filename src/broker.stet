@@ -14,7 +14,21 @@ pub shared port Hub = Broker { join, leave, handle, has_notices, take_notices }
 pub type Broker { limits: Limits, clients: Map<Int, Client> = Map(), next_id: Int = 0 }
   claim every id, client in @clients { id < @next_id and client.limits == @limits }
 
-pub fn Broker.new(limits: Limits) -> Broker { Broker { limits } }
+  // The allowance never changes, and no id comes round again.
+  claim every pub method { @limits == old @limits and @next_id >= old @next_id }
+
+pub fn Broker.new(limits: Limits) -> Broker {
+  claim result.limits == limits and result.clients.is_empty()
+
+  Broker { limits }
+}
+
+// True if the clients other than `id` are exactly those that there were `before`.
+spec fn Broker.keeps_others(self, before: Broker, id: Int) -> Bool {
+  every other: Int {
+    other == id or identical(@clients.get(other), before.clients.get(other))
+  }
+}
 
 // What a client's task waits on, to learn that it has notices to send.
 pub fn notice_signal(id: Int) -> tasks.Notify { notice_added.derive(id) }
@@ -22,6 +36,9 @@ pub fn notice_signal(id: Int) -> tasks.Notify { notice_added.derive(id) }
 // Returns the new client's id, which is never used again.
 pub fn Broker.join(edit self) -> Int {
   claim not (old @clients).has(result) and @clients.has(result)
+  claim old @next_id <= result and @keeps_others(old self, result)
+  claim @clients[result].watches.scopes.is_empty() and @clients[result].notices.scopes.is_empty()
+  claim not @clients[result].skips_own
 
   id = @next_id
   @next_id += 1
@@ -29,7 +46,11 @@ pub fn Broker.join(edit self) -> Int {
   id
 }
 
-pub fn Broker.leave(edit self, id: Int) { @clients.swap_remove(id) }
+pub fn Broker.leave(edit self, id: Int) {
+  claim not @clients.has(id) and @keeps_others(old self, id)
+
+  @clients.swap_remove(id)
+}
 
 // The reply is made in the same step as the request, so a notice that comes before the answer to a
 // watch is never about a later change.
@@ -67,7 +88,8 @@ pub fn Broker.handle(edit self, sender: Int, request: Request) -> Reply {
     }
   }
 
-  // Nobody's request disconnects another client, or alters what it holds or skips.
+  // Nobody's request adds or disconnects a client, or alters what another holds or skips.
+  claim every id: Int { @clients.has(id) == (old @clients).has(id) }
   claim every id, client in old @clients {
     id == sender
       or (@clients.get(id) is some(after)
@@ -128,13 +150,21 @@ pub fn Broker.handle(edit self, sender: Int, request: Request) -> Reply {
   @client(sender).answer(request)
 }
 
-pub fn Broker.has_notices(self, id: Int) -> Bool { not @client(id).notices.scopes.is_empty() }
+pub fn Broker.has_notices(self, id: Int) -> Bool {
+  claim result == (@clients[id].notices.scopes.size > 0)
+
+  not @client(id).notices.scopes.is_empty()
+}
 
 pub fn Broker.take_notices(edit self, id: Int) -> List<Scope> {
+  spec before = (old @clients)[id]
+  claim result == before.notices.scopes and @clients[id].notices.scopes.is_empty()
+  claim @clients[id].watches == before.watches and @clients[id].skips_own == before.skips_own
+  claim @keeps_others(old self, id)
+
   // A name only stops being held if its notice is among those to be sent.
   claim every name: Text {
-    @clients[id].held.has(name)
-      == ((old @clients)[id].held.has(name) and not any_matches(result, name))
+    @clients[id].held.has(name) == (before.held.has(name) and not any_matches(result, name))
   }
 
   @client(id).take_notices()
