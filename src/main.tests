@@ -152,6 +152,42 @@ test "watches end with their connection" {
   })
 }
 
+// How many clients the broker has. Broker.leave is proved to remove the one that it's given.
+fn client_count() -> Int {
+  left = Hub.leave.calls.map(call => call.args.id)
+  Hub.join.calls.count(call => call.result is some(id) and not left.has(id))
+}
+
+test "a client is removed from the broker however its connection ends" {
+  with_server(() => {
+    expect send("other", "watch a\n") == "ok 1\n"
+    expect send("app", "watch a\n") == "ok 1\n"
+    expect client_count() == 2
+
+    match each("closed", "bad line", "long line", "stalled") {
+      "closed" => close("app")
+      "bad line" => expect send("app", "eat pears\n") == "bye bad-request\n"
+      "long line" => expect send("app", "a".repeat(5000)) == "bye bad-request\n"
+      else => expect send("app", "wat") == ""
+    }
+
+    wait(61s)
+    expect client_count() == 1
+    expect send("writer", "changed a\n") == "ok 0\n"
+    expect receive("other") == "stale a\n"
+  })
+}
+
+test "half a line isn't taken for a request when its connection closes" {
+  with_server(() => {
+    expect send("app", "watch a\n") == "ok 1\n"
+    expect send("writer", "changed a") == ""
+    close("writer")
+    wait(1s)
+    expect send("app", "ping\n") == "ok 1\n"
+  })
+}
+
 test "a client may listen in silence, but not before its first request or within a line" {
   with_server(() => {
     expect send("app", "watch a\n") == "ok 1\n"

@@ -26,6 +26,9 @@ pub fn options(limits: Limits) -> listener.Options {
 unique type Member { id: Int } cleanup Hub.leave(id)
 
 pub fn handle_connection(edit connection: listener.Connection) {
+  // A closed connection leaves nothing behind in the broker.
+  claim after Hub.join() returned id { Hub.leave(id) called }
+
   member = Member { id: Hub.join() }
   loop {
     connection.send(protocol.format_notices(Hub.take_notices(member.id)))
