@@ -227,6 +227,51 @@ test "a client that stops reading delays no writer, and misses nothing when it r
   })
 }
 
+// A scene's machine has room for any number of clients, so this stands in for main with room for
+// two. test/run.stet fills the real one.
+fn main_with_two_places() -> u8 {
+  limits = Limits { watches: 3 }
+  with Hub = Broker(limits) {
+    has_listened = listener.serve(
+      "127.0.0.1",
+      scenarios.port,
+      listener.Options { ..talk.options(limits), max_connections: 2 },
+      _ => {},
+      connection => talk.handle_connection(edit connection),
+      talk.send_goodbye,
+    )
+    if has_listened { 0 } else { 1 }
+  }
+}
+
+test "a full broker turns a newcomer away, until a client leaves" {
+  scenarios.run(main_with_two_places, () => {
+    expect send("app", "watch a\n") == "ok 1\n"
+    expect send("writer", "ping\n") == "ok 0\n"
+    wait(10m)
+    refusal = write_bytes("newcomer", "changed a\n", 1s)
+    expect refusal.bytes() == "bye full\n"
+    expect refusal.is_closed()
+    expect send("app", "ping\n") == "ok 1\n"
+
+    close("writer")
+    wait(1s)
+    expect send("next", "changed a\n") == "ok 0\n"
+    expect receive("app") == "stale a\n"
+  })
+}
+
+test "a client has 60 s for its first request, even if the broker is full" {
+  scenarios.run(main_with_two_places, () => {
+    (start, rest) = each(("", "ping\n"), ("pi", "ng\n"))
+    expect send("app", "ping\n") == "ok 0\n"
+    expect send("slow", start) == ""
+    wait(55s)
+    expect send("newcomer", "ping\n") == "bye full\n"
+    expect send("slow", rest) == "ok 0\n"
+  })
+}
+
 test "a bad line closes the connection" {
   with_server(() => {
     line = each("eat pears", "watch " + "a".repeat(1025), "a".repeat(5000))

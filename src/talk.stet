@@ -17,6 +17,8 @@ pub fn options(limits: Limits) -> listener.Options {
   listener.Options {
     shutdown_timeout: 4s,
     read_timeout: 60s,  // This still limits half a line once a client's idle timeout is off.
+    // By default, a newcomer would cut short the time for a first request.
+    evict_when_full: :never,
     files_per_connection: 0,
     memory_per_connection: (256 << 10) + scope_count * max_scope_memory,
   }

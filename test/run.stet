@@ -1,5 +1,5 @@
 // Runs the built broker, whose path is in PROGRAM, on real sockets at the port in PORT. It uses the
-// default allowance, the longest names and many clients.
+// longest names and many clients, and then fills a broker that has little memory.
 import exec
 import net
 import settings
@@ -70,20 +70,45 @@ fn check_slow_client(port: net.Port) {
   if not held.is_empty() { panic("a slow client missed a notice") }
 }
 
-fn main() {
+// Half of 1 GiB has room for three clients at the largest allowance.
+fn check_full(port: net.Port) {
+  var apps = List.filled_by(3, _ => Peer(port))
+  for edit app in apps { _ = app.ask("watch a") }
+
+  var newcomer = Peer(port)
+  if newcomer.read_line() != "bye full" { panic("a full broker didn't say so") }
+
+  _ = apps[0].ask("changed a")
+  if apps[2].read_line() != "stale a" { panic("a full broker didn't send a notice") }
+}
+
+fn with_server<E>(port: net.Port, flags: [Text], variables: [exec.EnvVar], checks: fn() fails E) {
   program = Env.get("PROGRAM") else panic("PROGRAM isn't set")
-  port = settings.port("PORT") else panic("PORT isn't set")
-  command = exec.any_program(program, ["--listen", "127.0.0.1:{port}"])
-  :started(server) = exec.start(command, exec.Start { output: :pipe, error: :inherit })
-    else panic("the server didn't start")
+  command = exec.any_program(program, ["--listen", "127.0.0.1:{port}"] + flags)
+  :started(server) = exec.start(command, exec.Start {
+    output: :pipe,
+    error: :inherit,
+    settings: variables,
+  }) else panic("the server didn't start")
+
   if Exec.stream(server, :output)?.next() is none { panic("the server didn't start") }
 
-  check_many_clients(port)
-  check_slow_client(port)
+  checks()
 
   // On Windows, :term is a kill.
   stopped = exec.stop(server, :term, 10s)
   if stopped is not :exited(0) and Process.system() is not :windows {
     panic("the server didn't stop cleanly")
   }
+}
+
+fn main() {
+  port = settings.port("PORT") else panic("PORT isn't set")
+  with_server(port, [], [], () => {
+    check_many_clients(port)
+    check_slow_client(port)
+  })
+
+  memory = exec.EnvVar { name: "STET_MEMORY", value: "1G" }
+  with_server(port, ["--allowance", "100000"], [memory], () => check_full(port))
 }
