@@ -28,7 +28,7 @@
 - Names are compared byte for byte. Unicode's line and paragraph separators and its marks of
   direction count as control characters.
 - A request may end in LF or CR LF. Any line that isn't a valid request ends the connection.
-- A client has 60 s to send its first request, and after that may stay silent between requests
+- A client has 60 s to begin its first request, and after that may stay silent between requests
   forever. It's disconnected if it stalls for 60 s within a line, or while a write to it is blocked.
 - A full broker turns newcomers away with `bye full`. It never ends a connection to make room.
 - Nothing is saved. A restart ends every connection, so every client drops its copies.

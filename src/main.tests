@@ -201,6 +201,17 @@ test "a client may listen in silence, but not before its first request or within
   })
 }
 
+test "a silence before the first request, or within a line, may last for 60 s" {
+  with_server(() => {
+    (start, reply) = each(("", ""), ("wat", ""), ("ping\nwat", "ok 0\n"))
+    expect send("app", start) == reply
+    wait(57s)
+    expect receive("app") == ""
+    wait(2s)
+    expect receive("app") == "bye idle\n"
+  })
+}
+
 test "a notice doesn't wait for the rest of a request" {
   with_server(() => {
     expect send("app", "watch a\nwat") == "ok 1\n"
@@ -224,6 +235,38 @@ test "a client that stops reading delays no writer, and misses nothing when it r
     expect exact.size + prefixes.size < names.size
     expect names.all(name => exact.has(name) or prefixes.any(prefix => name.starts_with(prefix)))
     expect send("app", "ping\n") == "ok 3\n"
+  })
+}
+
+// Announces more changes to the app's names than its socket can hold, and returns those names.
+fn block_writes_to_app() -> List<Text> {
+  exceed_allowance("app")
+  names = List.filled_by(200, i => "user:1{i.zero_pad(3)}" + "x".repeat(1000))
+  for batch in names.chunks(50) {
+    expect send("writer", batch.map(name => "changed {name}\n").join("")) == "ok 0\n".repeat(50)
+  }
+
+  names
+}
+
+test "a client may stop reading for less than 60 s" {
+  with_server(() => {
+    names = block_writes_to_app()
+    wait(58s)
+    expect receive("app") == names.map(name => "stale {name}\n").join("")
+    expect send("app", "ping\n") == "ok 3\n"
+  })
+}
+
+test "a client is disconnected and removed once a write to it has been blocked for 60 s" {
+  with_server(() => {
+    _ = block_writes_to_app()
+    wait(58s)
+    expect client_count() == 2
+    wait(3s)
+    expect client_count() == 1
+    expect write_bytes("app", "", 1s).is_closed()
+    expect send("writer", "changed user:10\n") == "ok 0\n"
   })
 }
 
