@@ -9,6 +9,9 @@ import ./broker { Broker, Hub }
 import ./client { Allowance, Limits }
 import ./talk
 
+// So the claims of handle_connection cover every notice that leaves the broker.
+claim never uses Hub except [talk.handle_connection]
+
 // Tells application servers which of their local copies went stale.
 data Options is cli.Cli {
   listen: net.Address,          // where clients connect

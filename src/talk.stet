@@ -27,9 +27,34 @@ pub fn options(limits: Limits) -> listener.Options {
 // However a connection ends, its Member is dropped, and that frees its watches.
 unique type Member { id: Int } cleanup Hub.leave(id)
 
+spec fn is_own_id(id: Int) -> Bool { last Hub.join() returned joined and joined == id }
+
+// True if every reply and notice that the broker has handed over has been sent.
+spec fn has_sent_all() -> Bool {
+  has_sent_notices = after Hub.take_notices(_) returned notices {
+    listener.Connection.send(_, protocol.format_notices(notices)) returned _
+  }
+
+  has_sent_notices
+    and after Hub.handle(_, _) returned reply {
+      listener.Connection.send(_, protocol.format_reply(reply)) returned _
+    }
+}
+
 pub fn handle_connection(edit connection: listener.Connection) {
   // A closed connection leaves nothing behind in the broker.
   claim after Hub.join() returned id { Hub.leave(id) called }
+
+  // A connection only acts as the client that it joined as, and on the request that it last parsed.
+  claim before Hub.take_notices(id) { is_own_id(id) }
+  claim before Hub.handle(id, request) {
+    is_own_id(id) and last protocol.parse_request returned some(parsed) and parsed == request
+  }
+
+  // What's taken from the broker is sent before any more is, so nothing is dropped or overtaken.
+  claim before Hub.take_notices { has_sent_all() }
+  claim before Hub.handle { has_sent_all() }
+  claim before listener.Connection.read_line_or { has_sent_all() }
 
   member = Member { id: Hub.join() }
   loop {
