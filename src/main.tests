@@ -315,6 +315,19 @@ test "a client has 60 s for its first request, even if the broker is full" {
   })
 }
 
+test "each verb takes the longest name, even with CR LF" {
+  with_server(() => {
+    name = "é".repeat(512)
+    for verb in ["unwatch", "unwatch-prefix"] {
+      expect send("app", "watch {name}\r\n{verb} {name}\r\n") == "ok 1\nok 0\n"
+    }
+
+    for (verb, notice) in [("changed", "stale"), ("changed-prefix", "stale-prefix")] {
+      expect send("app", "watch {name}\r\n{verb} {name}\r\n") == "ok 1\n{notice} {name}\nok 0\n"
+    }
+  })
+}
+
 test "a bad line closes the connection" {
   with_server(() => {
     line = each("eat pears", "watch " + "a".repeat(1025), "a".repeat(5000))

@@ -13,7 +13,32 @@ pub data Reply {
   watch_count: Size,
 }
 
+// True if the line is the verb and then a text that could be sent on as one word of a line.
+spec fn has_words(line: [u8], verb: Str, text: Str) -> Bool {
+  is_one_word = text.size <= 1024
+    and every c in text.chars { c != ' ' and not c.is_unsafe_to_print() }
+  is_one_word and (line == verb.bytes + [' '] + text.bytes or (text == "" and line == verb.bytes))
+}
+
+// The table of requests in README.md.
+spec fn spells(line: [u8], request: Request) -> Bool {
+  match request {
+    :watch(name) => name != "" and has_words(line, "watch", name)
+    :unwatch(scope) if scope.is_prefix => has_words(line, "unwatch-prefix", scope.text)
+    :unwatch(scope) => scope.text != "" and has_words(line, "unwatch", scope.text)
+    :changed(scope) if scope.is_prefix => has_words(line, "changed-prefix", scope.text)
+    :changed(scope) => scope.text != "" and has_words(line, "changed", scope.text)
+    :skip_own(is_on) => has_words(line, "skip-own", if is_on { "on" } else { "off" })
+    :ping => has_words(line, "ping", "")
+  }
+}
+
 pub fn parse_request(line: [u8]) -> Request? {
+  claim if result is some(request) { spells(line, request) }
+  claim every request: Request {
+    if spells(line, request) { result == request }
+  }
+
   (verb, rest) = (try line.utf8()).cut(' ')
   text = rest else ""
 
@@ -34,7 +59,17 @@ pub fn parse_request(line: [u8]) -> Request? {
   }
 }
 
+spec fn line_of(verb: Str, text: Str) -> [u8] { verb.bytes + [' '] + text.bytes + ['\n'] }
+
+spec fn notice_lines(notices: [Scope]) -> [u8] {
+  notices.flat_map(
+    notice => line_of(if notice.is_prefix { "stale-prefix" } else { "stale" }, notice.text)
+  )
+}
+
 pub fn format_notices(notices: [Scope]) -> Text {
+  claim result.bytes == notice_lines(notices)
+
   var lines = ""
   for notice in notices {
     verb = if notice.is_prefix { "stale-prefix" } else { "stale" }
@@ -45,6 +80,10 @@ pub fn format_notices(notices: [Scope]) -> Text {
 }
 
 pub fn format_reply(reply: Reply) -> Text {
+  spec fold_line = if reply.folded is some(prefix) { line_of("folded", prefix) } else { [] }
+  claim result.bytes
+    == notice_lines(reply.notices) + fold_line + line_of("ok", "{reply.watch_count}")
+
   var lines = format_notices(reply.notices)
   if reply.folded is some(prefix) { lines.add("folded {prefix}\n") }
   lines.add("ok {reply.watch_count}\n")
