@@ -15,3 +15,15 @@ test "an old notice goes out before the answer to a new watch, which it doesn't 
   expect client.hear(scope_of("a"), is_own: false)
   expect client.answer(:watch("a")) == Reply { notices: [scope_of("a")], watch_count: 1 }
 }
+
+test "by default, 1,000 notices may wait before any are folded" {
+  var client = Client(Limits { watches: 2000 })
+  count = each(1000, 1001)
+  for i in 0..count { _ = client.answer(:watch(i.zero_pad(4))) }
+
+  for i in 0..count { expect client.hear(scope_of(i.zero_pad(4)), is_own: false) }
+
+  notices = client.take_notices()
+  expect notices.count(notice => notice.is_prefix) == count - 1000
+  expect notices.size == if count == 1000 { 1000 } else { 992 }
+}

@@ -1,6 +1,8 @@
 // These tests run the real main on a simulated network and clock.
 import tasks
-import server/scenarios { checkpoint, close, send_sigterm, wait, write_bytes }
+import server/scenarios {
+  checkpoint, close, day, run_command, send_sigterm, start_command, wait, write_bytes,
+}
 
 with scenarios
 
@@ -193,7 +195,7 @@ test "a client may listen in silence, but not before its first request or within
     expect send("app", "watch a\n") == "ok 1\n"
     expect receive("silent") == ""
     expect send("stalled", "ping\nwat") == "ok 0\n"
-    wait(10m)
+    wait(day * 400)
     expect receive("silent") == "bye idle\n"
     expect receive("stalled") == "bye idle\n"
     expect send("writer", "changed a\n") == "ok 0\n"
@@ -326,6 +328,31 @@ test "each verb takes the longest name, even with CR LF" {
       expect send("app", "watch {name}\r\n{verb} {name}\r\n") == "ok 1\n{notice} {name}\nok 0\n"
     }
   })
+}
+
+test "the allowance is 1,000 by default" {
+  scenarios.run(main, settings: ["--listen", "127.0.0.1:8090"], () => {
+    requests = List.filled_by(1000, i => "watch {i.zero_pad(3)}\n").join("")
+    expect send("app", requests) == List.filled_by(1000, i => "ok {i + 1}\n").join("")
+    expect send("app", "watch x\n") == "folded 00\nok 992\n"
+  })
+}
+
+test "an allowance is from 1 to 100,000" {
+  scenarios.run(main, autostart: false, () => {
+    (allowance, exit_code) = each((0, 2), (1, none), (100_000, none), (100_001, 2))
+    server = start_command("--listen 127.0.0.1:8090 --allowance {allowance}")
+    expect server.wait_for_exit(1s) == exit_code
+  })
+}
+
+test "a broker that can't listen exits with 1" {
+  with_server(() => { expect run_command("--listen 127.0.0.1:8090").exit_code == 1 })
+}
+
+test "a client is counted as about 7 MB at the default allowance, and 140 MB at the largest" {
+  expect 6_500_000 < talk.options(Limits { watches: 1000 }).memory_per_connection < 7_500_000
+  expect 135_000_000 < talk.options(Limits { watches: 100_000 }).memory_per_connection < 145_000_000
 }
 
 test "a bad line closes the connection" {
