@@ -87,10 +87,17 @@ test "three clients are sent exactly what the model says" (seed: sim.Seed) {
   allowance = 1 + rng.below(6)
   var broker = Broker(Limits { watches: allowance })
   var models = List.filled(3, Model { allowance })
-  ids = List.filled_by(3, _ => broker.join())
+  var ids = List.filled_by(3, _ => broker.join())
 
   for _ in 0..200 {
     sender = rng.below(3)
+    if rng.below(40) == 0 {  // It reconnects, and starts again with nothing.
+      broker.leave(ids[sender])
+      ids[sender] = broker.join()
+      models[sender] = Model { allowance }
+      expect broker.clients.size == 3
+    }
+
     (verb, text) = random_request(edit rng)
     run_model(edit models, sender, verb, text)
     request = protocol.parse_request("{verb} {text}") else panic("the request is valid")
