@@ -176,6 +176,12 @@ fn Broker.announce(edit self, writer: Int, change: Scope) {
     @clients[id].has_heard(client, change, is_own: id == writer)
   }
 
+  // These two follow from that one, and keep the proof of `handle` quick.
+  claim every id, client in @clients {
+    (id == writer and client.skips_own)
+      or every watch in client.watches.scopes { watch.is_prefix or not change.matches(watch.text) }
+  }
+
   claim every id, client in old @clients {
     every name: Text {
       if client.watches.covers(name) and not @clients[id].watches.covers(name) {

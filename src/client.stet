@@ -157,7 +157,7 @@ pub fn Client.hear(edit self, change: Scope, is_own: Bool) -> Bool {
   }
 
   // A watch on a single name fires once.
-  claim if result {
+  claim if not is_skipped {
     every watch in @watches.scopes { watch.is_prefix or not change.matches(watch.text) }
   }
 

@@ -42,8 +42,9 @@ pub fn Scope.overlaps(self, other: Scope) -> Bool {
     any name: Text { @matches(name) and other.matches(name) }
   }
 
-  // The longer of the two texts is such a name.
   spec longer = if @text.size > other.text.size { @text } else { other.text }
+
+  // The longer of the two texts is such a name.
   prove if @contains(other) or other.contains(self) { @matches(longer) and other.matches(longer) }
   @contains(other) or other.contains(self)
 }
