@@ -45,7 +45,11 @@ pub fn handle_connection(edit connection: listener.Connection) {
   // A closed connection leaves nothing behind in the broker.
   claim after Hub.join() returned id { Hub.leave(id) called }
 
-  // A connection only acts as the client that it joined as, and on the request that it last parsed.
+  // A connection only acts as the client that it joined as, and on the line that it last read.
+  claim before protocol.parse_request(line) {
+    last listener.Connection.read_line_or returned some(received) and received == line
+  }
+
   claim before Hub.take_notices(id) { is_own_id(id) }
   claim before Hub.handle(id, request) {
     is_own_id(id) and last protocol.parse_request returned some(parsed) and parsed == request
