@@ -23,6 +23,11 @@ test "a name can't hold anything that a client might take for the end of a line"
   expect parse_request("changed {name}") is none
 }
 
+test "a name can hold a character for private use" {
+  name = each("a\u{e000}", "a\u{10fe7f}", "a\u{10fe80}", "a\u{10feff}", "a\u{10ff00}")
+  expect parse_request("watch {name}") == :watch(name)
+}
+
 expect parse_request(concat(["watch ", [0xff]])) is none
 
 test "a name can have 1,024 bytes and no more" {
