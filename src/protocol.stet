@@ -13,10 +13,16 @@ pub data Reply {
   watch_count: Size,
 }
 
+// The only characters that a name can't hold: the space, the control characters, the line and
+// paragraph separators, and the marks of direction.
+spec fn is_barred(c: Char) -> Bool {
+  Int(c) is 0..=0x20 | 0x7f..=0x9f | 0x2028 | 0x2029
+    or Int(c) is 0x61c | 0x200e | 0x200f | 0x202a..=0x202e | 0x2066..=0x2069
+}
+
 // True if the line is the verb and then a text that could be sent on as one word of a line.
 spec fn has_words(line: [u8], verb: Str, text: Str) -> Bool {
-  is_one_word = text.size <= 1024
-    and every c in text.chars { c != ' ' and not c.is_unsafe_to_print() }
+  is_one_word = text.size <= 1024 and every c in text.chars { not is_barred(c) }
   is_one_word and (line == verb.bytes + [' '] + text.bytes or (text == "" and line == verb.bytes))
 }
 
