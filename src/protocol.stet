@@ -39,6 +39,12 @@ spec fn spells(line: [u8], request: Request) -> Bool {
   }
 }
 
+// The library also counts some characters for private use as unsafe, since it escapes file names
+// with them. They're harmless in a line.
+fn is_control(c: Char) -> Bool {
+  c.is_unsafe_to_print() and c is not '\u{10fe80}'..='\u{10feff}'
+}
+
 pub fn parse_request(line: [u8]) -> Request? {
   claim if result is some(request) { spells(line, request) }
   claim every request: Request {
@@ -49,9 +55,7 @@ pub fn parse_request(line: [u8]) -> Request? {
   text = rest else ""
 
   // Other clients are sent this text, so no part of it may pass for another word or line.
-  if text.size > max_name_size or text.chars.any(c => c == ' ' or c.is_unsafe_to_print()) {
-    return none
-  }
+  if text.size > max_name_size or text.chars.any(c => c == ' ' or is_control(c)) { return none }
 
   match verb {
     "watch" if text != "" => :watch(text)
