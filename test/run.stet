@@ -1,5 +1,6 @@
 // Runs the built broker, whose path is in PROGRAM, on real sockets at the port in PORT. It uses the
-// longest names and many clients, and then fills a broker that has little memory.
+// longest names and many clients, fills a broker that has little memory, and times the largest
+// allowance.
 import exec
 import net
 import settings
@@ -8,6 +9,7 @@ import unix
 import server/listener
 
 const allowance = 1000
+const max_allowance = 100_000
 const max_name_size = 1024
 
 // A client. It has to own the socket, which the connection only refers to.
@@ -82,6 +84,42 @@ fn check_full(port: net.Port) {
   if apps[2].read_line() != "stale a" { panic("a full broker didn't send a notice") }
 }
 
+fn long_name(number: Int, ending: Str) -> Text {
+  "{number.zero_pad(5)}-{ending}".pad_start(max_name_size, 'x')
+}
+
+// Watches 100 names, which each get `reply_size` lines, and returns the time that the quickest
+// took. A busy machine hardly changes that.
+fn time_watches(edit app: Peer, ending: Str, reply_size: Int) -> Duration {
+  var quickest = forever
+  for i in 0..100 {
+    start = Clock.monotonic()
+    app.connection.send("watch {long_name(i, ending)}\n")
+    lines = List.filled_by(reply_size, _ => app.read_line())
+    quickest = min(quickest, Clock.monotonic() - start)
+    if not lines[reply_size - 1].starts_with("ok ") { panic("a watch wasn't answered") }
+  }
+
+  quickest
+}
+
+// A watch that folds shouldn't take much longer than one that fits.
+fn check_fold_time(port: net.Port) {
+  var app = Peer(port)
+  for batch in 1..max_allowance / 100 {
+    names = List.filled_by(100, i => long_name(batch * 100 + i, "a"))
+    app.connection.send(names.map(name => "watch {name}\n").join(""))
+    for _ in names { _ = app.read_line() }
+  }
+
+  fitting = time_watches(edit app, "a", reply_size: 1)
+  folding = time_watches(edit app, "b", reply_size: 2)
+  if folding > fitting * 15 {
+    Log.line("a watch took {fitting} when it fit, and {folding} when it folded")
+    panic("a fold is too slow")
+  }
+}
+
 fn with_server<E>(port: net.Port, flags: [Text], variables: [exec.EnvVar], checks: fn() fails E) {
   program = Env.get("PROGRAM") else panic("PROGRAM isn't set")
   command = exec.any_program(program, ["--listen", "127.0.0.1:{port}"] + flags)
@@ -110,5 +148,7 @@ fn main() {
   })
 
   memory = exec.EnvVar { name: "STET_MEMORY", value: "1G" }
-  with_server(port, ["--allowance", "100000"], [memory], () => check_full(port))
+  largest: List<Text> = ["--allowance", "{max_allowance}"]
+  with_server(port, largest, [memory], () => check_full(port))
+  with_server(port, largest, [memory], () => check_fold_time(port))
 }
