@@ -3,9 +3,19 @@
 import cost
 import ./scope { Scope, any_matches }
 
-pub type ScopeSet { pub readonly scopes: List<Scope> = [] }
+pub type ScopeSet {
+  pub readonly scopes: List<Scope> = [],
+
+  // How many bytes each scope shares with the one before it, so that a fold needn't read them all.
+  shared_sizes: List<Int> = [],
+}
   claim every j in 0..@scopes.size {
     every i in 0..j { precedes(@scopes[i], @scopes[j]) }
+  }
+
+  claim @shared_sizes.size == @scopes.size
+  claim every i in 1..@scopes.size {
+    @shared_sizes[i] == shared_size(@scopes[i - 1].text, @scopes[i].text)
   }
 
 spec fn precedes(first: Scope, second: Scope) -> Bool {
@@ -61,8 +71,11 @@ pub fn ScopeSet.insert(edit self, scope: Scope) {
   at = @position(scope)
   if at > 0 and @scopes[at - 1].contains(scope) { return }
   if at < @scopes.size and @scopes[at].contains(scope) { return }
-  @scopes.remove_range(at, @end_of_run(scope, at))
-  @scopes.insert(at, scope)
+  end = @end_of_run(scope, at)
+  @scopes.replace_range(at, end, [scope])
+  @shared_sizes.replace_range(at, end, [0])
+  update_shared_size(@scopes, edit @shared_sizes, at)
+  update_shared_size(@scopes, edit @shared_sizes, at + 1)
 }
 
 // Removes the scopes that `scope` contains. A wider one stays, since it stands for other names too.
@@ -76,7 +89,10 @@ pub fn ScopeSet.remove_within(edit self, scope: Scope) {
   claim every member in @scopes { (old @scopes).has(member) and not scope.contains(member) }
 
   at = @position(scope)
-  @scopes.remove_range(at, @end_of_run(scope, at))
+  end = @end_of_run(scope, at)
+  @scopes.remove_range(at, end)
+  @shared_sizes.remove_range(at, end)
+  update_shared_size(@scopes, edit @shared_sizes, at)
 }
 
 // If there are more than `limit` scopes, replaces the closest ones with the prefix that they share,
@@ -113,26 +129,50 @@ fn ScopeSet.narrowest_shared_prefix(self) -> Text {
   // However long the names are, it takes a step for each, and then copies the answer.
   claim cost.steps() <= @scopes.size + result.size + 16
 
-  var longest: Str = ""
-  for at in 1..@scopes.size {
-    shared = shared_prefix(@scopes[at - 1].text, @scopes[at].text)
-    if shared.size > longest.size { longest = shared }
+  var best = 1, longest = @shared_sizes[1]
+  for at in 2..@scopes.size {
+    invariant 1 <= best < @scopes.size and longest == @shared_sizes[best]
+    invariant every i in 1..at { @shared_sizes[i] <= longest }
+
+    if @shared_sizes[at] > longest {
+      best = at
+      longest = @shared_sizes[at]
+    }
   }
 
-  longest
+  // Two scopes under a prefix have only scopes under it between them.
+  prove every other: Text {
+    if has_two_within(@scopes, Scope.prefix(other)) {
+      any i in 1..@scopes.size {
+        @scopes[i - 1].text.starts_with(other) and @scopes[i].text.starts_with(other)
+      }
+    }
+  }
+
+  @scopes[best].text[..longest]
 }
 
-// Like `Str.common_prefix`, which doesn't claim that its result is the longest.
-fn shared_prefix(first: Str, second: Str) -> Str {
-  claim first.starts_with(result) and second.starts_with(result)
+// Call this when the scope at `at`, if there is one, has a new neighbor before it.
+fn update_shared_size(scopes: [Scope], edit sizes: [Int], at: Int) {
+  require sizes.size == scopes.size
+
+  if 0 < at < scopes.size {
+    sizes[at] = shared_size(scopes[at - 1].text, scopes[at].text)
+  }
+}
+
+// The size of `Str.common_prefix`, which doesn't claim that its result is the longest.
+fn shared_size(first: Str, second: Str) -> Int {
+  claim 0 <= result <= min(first.size, second.size) and second.is_boundary(result)
+  claim first.starts_with(second[..result])
   claim every other: Text {
-    if first.starts_with(other) and second.starts_with(other) { other.size <= result.size }
+    if first.starts_with(other) and second.starts_with(other) { other.size <= result }
   }
 
   var size = first.bytes.common_prefix(second.bytes).size
-  while not first.is_boundary(size) { size -= 1 }
+  while not second.is_boundary(size) { size -= 1 }
 
-  first[..size]
+  size
 }
 
 // Where `scope` belongs in the order.
