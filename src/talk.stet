@@ -42,14 +42,16 @@ spec fn has_sent_all() -> Bool {
 }
 
 pub fn handle_connection(edit connection: listener.Connection) {
-  // A closed connection leaves nothing behind in the broker.
+  // A closed connection leaves nothing behind in the broker, and removes no other client.
   claim after Hub.join() returned id { Hub.leave(id) called }
+  claim if succeeds or fails { Hub.leave.calls.size == 1 }
 
   // A connection only acts as the client that it joined as, and on the line that it last read.
   claim before protocol.parse_request(line) {
     last listener.Connection.read_line_or returned some(received) and received == line
   }
 
+  claim before Hub.has_notices(id) { is_own_id(id) }
   claim before Hub.take_notices(id) { is_own_id(id) }
   claim before Hub.handle(id, request) {
     is_own_id(id) and last protocol.parse_request returned some(parsed) and parsed == request
