@@ -2,11 +2,23 @@
 
 ## Open questions about the spec
 - **Who may connect?** The spec names no sign-in, so there is none. Anyone who can reach the port
-  can learn which names change and can cause needless notices, but can't suppress anyone's notice.
+  can learn which names change, can cause needless notices, and can take every free place, with one
+  `ping` on each connection or a byte a minute. They can't suppress a notice once its change is
+  announced.
+- **Should writers have places of their own?** They don't. A full broker turns a writer away like
+  any newcomer, and until it gets in, the clients that are connected keep their stale copies with no
+  warning. The alternative is to reserve places, or a port, for connections that only announce.
+- **Should it start if the allowance doesn't fit in memory?** It does. It always admits one client,
+  and a few addresses may get in once it's full. So with `--allowance 100000` in 160 MB, a second
+  client with the longest names is reset when memory runs out. The alternative is to refuse to
+  start, and to make the number of places exact, which would let one address take them all.
 - **Who sets the allowance?** The operator does, with one number that applies to each connection.
-- **Which prefix is the "narrowest"?** We take the longest, in bytes, that two watches share.
+- **Which prefix is the "narrowest"?** We take the longest, in bytes, that two watches share. So all
+  of `application:session:` is folded into one watch before names under `u:` are folded at all. The
+  alternative is to count the segments between separators, which the spec doesn't define.
 - **When does a folded watch end?** It can't fire just once, since the client may hold other names
-  under it. It ends when one change, or one request to unwatch, covers the whole prefix.
+  under it. It ends when one change, or one request to unwatch, covers the whole prefix. So a
+  long-lived client's watches only grow wider, unless it unwatches a prefix and starts on it again.
 - **Whose changes are a writer's "own"?** Those that it announces on the same connection.
 
 ## Rules that must always hold
@@ -26,9 +38,10 @@
   may also cover names that didn't change, and their watches stay.
 - An empty prefix is sent with its space, as in `stale-prefix `. A request may leave the space out.
 - Names are compared byte for byte. Unicode's line and paragraph separators and its marks of
-  direction count as control characters.
+  direction count as control characters. Only U+0020 counts as a space, so split lines at that.
 - A request may end in LF or CR LF. Any line that isn't a valid request ends the connection.
 - A client has 60 s to begin its first request, and after that may stay silent between requests
   forever. It's disconnected if it stalls for 60 s within a line, or while a write to it is blocked.
 - A full broker turns newcomers away with `bye full`. It never ends a connection to make room.
+- If a client is partway through a line, everyone's `bye shutdown` may wait for up to 4 s.
 - Nothing is saved. A restart ends every connection, so every client drops its copies.

@@ -1,5 +1,5 @@
 // Handles one connection: it answers each request, and sends notices in between. Only this task
-// writes to the socket, so a slow client delays nobody else.
+// writes to the socket, so nobody waits for a slow client.
 import net
 import server/listener
 import ./broker { Hub }
@@ -9,8 +9,8 @@ import ./protocol { max_line_size }
 // The longest name, with the allocator's rounding and a place in a list.
 const max_scope_memory = max_line_size + 256
 
-// The listener admits only as many clients as would fit if each used all of its limits, so a watch
-// is never refused for lack of memory.
+// The listener admits about as many clients as would fit if each used all of its limits. README.md
+// has the exceptions, which only matter if hardly any fit.
 pub fn options(limits: Limits) -> listener.Options {
   // A batch of notices is held as scopes and as growing text, while the next batch builds up.
   scope_count = limits.watches + 4 * limits.notices
