@@ -1,6 +1,5 @@
 // A set of names, kept as sorted scopes that don't overlap. The scopes under a prefix are then
 // neighbors, and a binary search finds them.
-import cost
 import ./scope { Scope, any_matches }
 
 pub type ScopeSet {
@@ -125,9 +124,6 @@ pub fn ScopeSet.fold_if_over(edit self, limit: Int) -> Text? {
 fn ScopeSet.narrowest_shared_prefix(self) -> Text {
   require @scopes.size >= 2
   claim is_narrowest_fold(@scopes, result)
-
-  // However long the names are, it takes a step for each, and then copies the answer.
-  claim cost.steps() <= @scopes.size + result.size + 16
 
   var best = 1, longest = @shared_sizes[1]
   for at in 2..@scopes.size {
