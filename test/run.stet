@@ -23,6 +23,19 @@ fn Peer.new(port: net.Port) -> Peer {
 
 fn Peer.read_line(edit self) -> Text { @connection.read_line(2 * max_name_size).utf8_lossy() }
 
+fn Peer.expect_line(edit self, expected: Str) {
+  line = @read_line()
+  if line != expected {
+    Log.line("expected {expected}, but got {line}")
+    panic("the broker sent the wrong line")
+  }
+}
+
+fn Peer.exchange(edit self, request: Str, expected: Str) {
+  @connection.send("{request}\n")
+  @expect_line(expected)
+}
+
 // Sends a request, and returns the lines that came before its answer.
 fn Peer.ask(edit self, request: Str) -> List<Text> {
   @connection.send("{request}\n")
@@ -120,10 +133,26 @@ fn check_fold_time(port: net.Port) {
   }
 }
 
-fn with_server<E>(port: net.Port, flags: [Text], variables: [exec.EnvVar], checks: fn() fails E) {
+fn command(port: net.Port, flags: [Text]) -> exec.Command {
   program = Env.get("PROGRAM") else panic("PROGRAM isn't set")
-  command = exec.any_program(program, ["--listen", "127.0.0.1:{port}"] + flags)
-  :started(server) = exec.start(command, exec.Start {
+  exec.any_program(program, ["--listen", "127.0.0.1:{port}"] + flags)
+}
+
+fn memory(size: Setting) -> exec.EnvVar { exec.EnvVar { name: "STET_MEMORY", value: size } }
+
+fn check_refused(port: net.Port, flags: [Text], limit: exec.EnvVar) {
+  ran = exec.run(command(port, flags), exec.Start { settings: [limit] }, timeout: 10s) catch _ {
+    panic("a broker ran with an allowance that doesn't fit")
+  }
+
+  if ran.code() != 2 or not ran.unchecked_output.is_empty() { panic("a broker wasn't refused") }
+  if not ran.error.contains("--allowance is too large for the memory") {
+    panic("a broker didn't say why it was refused")
+  }
+}
+
+fn with_server<E>(port: net.Port, flags: [Text], variables: [exec.EnvVar], checks: fn() fails E) {
+  :started(server) = exec.start(command(port, flags), exec.Start {
     output: :pipe,
     error: :inherit,
     settings: variables,
@@ -147,8 +176,14 @@ fn main() {
     check_slow_client(port)
   })
 
-  memory = exec.EnvVar { name: "STET_MEMORY", value: "1G" }
   largest: List<Text> = ["--allowance", "{max_allowance}"]
-  with_server(port, largest, [memory], () => check_full(port))
-  with_server(port, largest, [memory], () => check_fold_time(port))
+  with_server(port, largest, [memory("1G")], () => check_full(port))
+  with_server(port, largest, [memory("1G")], () => check_fold_time(port))
+
+  check_refused(port, largest, memory("100M"))
+  check_refused(port, largest, memory("160M"))
+  with_server(port, [], [memory("64M")], () => {
+    var app = Peer(port)
+    app.exchange("watch a", "ok 1")
+  })
 }
