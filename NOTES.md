@@ -28,6 +28,7 @@
 4. My watch on a single name fires once, and is then forgotten.
 5. My watches are widened only when I exceed my allowance, and then to the narrowest shared prefix.
 6. I'm not told of a change that touches none of my watches.
+7. A broker that starts has room for one client's whole allowance.
 
 ## Other rules
 - If several shared prefixes are equally long, the first in byte order is folded.

@@ -3,6 +3,7 @@ must only panic explicitly
 
 import cli
 import net
+import runtime
 import tasks
 import server/listener
 import ./broker { Broker, Hub }
@@ -11,6 +12,19 @@ import ./talk
 
 // So the claims of handle_connection cover every notice that leaves the broker.
 claim never uses Hub except [talk.handle_connection]
+
+// By the count in README.md, one client fits in half of the memory.
+spec fn has_room(memory: Int, limits: Limits) -> Bool {
+  2 * (256 * 1024 + 1312 * (limits.watches + 4 * limits.notices)) <= memory
+}
+
+// Nothing listens until the memory is known to have room for one client's whole allowance.
+claim before listener.serve { Broker.new called }
+
+claim before Broker.new(limits) {
+  last runtime.read(:memory_limit) returned memory
+    and if memory is some(size) { has_room(size, limits) }
+}
 
 // Tells application servers which of their local copies went stale.
 data Options is cli.Cli {
