@@ -8,10 +8,6 @@
 - **Should writers have places of their own?** They don't. A full broker turns a writer away like
   any newcomer, and until it gets in, the clients that are connected keep their stale copies with no
   warning. The alternative is to reserve places, or a port, for connections that only announce.
-- **Should it start if the allowance doesn't fit in memory?** It does. It always admits one client,
-  and a few addresses may get in once it's full. So with `--allowance 100000` in 160 MB, a second
-  client with the longest names is reset when memory runs out. The alternative is to refuse to
-  start, and to make the number of places exact, which would let one address take them all.
 - **Who sets the allowance?** The operator does, with one number that applies to each connection.
 - **Which prefix is the "narrowest"?** We take the longest, in bytes, that two watches share. So all
   of `application:session:` is folded into one watch before names under `u:` are folded at all. The
@@ -44,5 +40,6 @@
 - A client has 60 s to begin its first request, and after that may stay silent between requests
   forever. It's disconnected if it stalls for 60 s within a line, or while a write to it is blocked.
 - A full broker turns newcomers away with `bye full`. It never ends a connection to make room.
+- A few new addresses may get in once it's full, since exact places would let one address take all.
 - If a client is partway through a line, everyone's `bye shutdown` may wait for up to 4 s.
 - Nothing is saved. A restart ends every connection, so every client drops its copies.

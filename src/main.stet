@@ -8,6 +8,7 @@ import tasks
 import server/listener
 import ./broker { Broker, Hub }
 import ./client { Allowance, Limits }
+import ./places
 import ./talk
 
 // So the claims of handle_connection cover every notice that leaves the broker.
@@ -32,15 +33,24 @@ data Options is cli.Cli {
   allowance: Allowance = 1000,  // how many watches each client may have
 }
 
+// The listener would admit one client even if none fit, and reset it when memory ran out.
+fn check_room(limits: Limits, memory: Int?) {
+  if memory is some(size) and places.for_clients(limits, size) < 1 {
+    needed = (2 * places.client_memory(limits)).ceil_div(1 << 20)
+    fail cli.invalid("broker", "--allowance is too large for the memory: it needs {needed} MiB")
+  }
+}
+
 // The exit code is 2 for a bad option, and 1 for any other failure.
 fn main() {
   Options { listen: address, allowance } = cli.read<Options>("broker")
   limits = Limits { watches: allowance }
+  check_room(limits, runtime.read(:memory_limit))
   with Hub = Broker(limits) {
     has_listened = listener.serve(
       address.host,
       address.port,
-      talk.options(limits),
+      places.client_options(limits),
       port => Console.line("listening on {address.line_with_port(port)}"),
       connection => talk.handle_connection(edit connection),
       talk.send_goodbye,

@@ -280,7 +280,7 @@ fn main_with_two_places() -> u8 {
     has_listened = listener.serve(
       "127.0.0.1",
       scenarios.port,
-      listener.Options { ..talk.options(limits), max_connections: 2 },
+      listener.Options { ..places.client_options(limits), max_connections: 2 },
       _ => {},
       connection => talk.handle_connection(edit connection),
       talk.send_goodbye,
@@ -351,8 +351,12 @@ test "a broker that can't listen exits with 1" {
 }
 
 test "a client is counted as about 7 MB at the default allowance, and 140 MB at the largest" {
-  expect 6_500_000 < talk.options(Limits { watches: 1000 }).memory_per_connection < 7_500_000
-  expect 135_000_000 < talk.options(Limits { watches: 100_000 }).memory_per_connection < 145_000_000
+  expect 6_500_000
+    < places.client_options(Limits { watches: 1000 }).memory_per_connection
+    < 7_500_000
+  expect 135_000_000
+    < places.client_options(Limits { watches: 100_000 }).memory_per_connection
+    < 145_000_000
 }
 
 test "a bad line closes the connection" {

@@ -3,26 +3,7 @@
 import net
 import server/listener
 import ./broker { Hub }
-import ./client { Limits }
 import ./protocol { max_line_size }
-
-// The longest name, with the allocator's rounding and a place in a list.
-const max_scope_memory = max_line_size + 256
-
-// The listener admits about as many clients as would fit if each used all of its limits. README.md
-// has the exceptions, which only matter if hardly any fit.
-pub fn options(limits: Limits) -> listener.Options {
-  // A batch of notices is held as scopes and as growing text, while the next batch builds up.
-  scope_count = limits.watches + 4 * limits.notices
-  listener.Options {
-    shutdown_timeout: 4s,
-    read_timeout: 60s,  // This still limits half a line once a client's idle timeout is off.
-    // By default, a newcomer would cut short the time for a first request.
-    evict_when_full: :never,
-    files_per_connection: 0,
-    memory_per_connection: (256 << 10) + scope_count * max_scope_memory,
-  }
-}
 
 // However a connection ends, its Member is dropped, and that frees its watches.
 unique type Member { id: Int } cleanup Hub.leave(id)

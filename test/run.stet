@@ -133,6 +133,19 @@ fn check_fold_time(port: net.Port) {
   }
 }
 
+// One client uses all of its allowance, on the longest names.
+fn check_whole_allowance(port: net.Port, watch_count: Int) {
+  var app = Peer(port)
+  for start in 0..watch_count by 100 {
+    end = min(start + 100, watch_count)
+    for i in start..end { app.connection.send("watch {long_name(i, "a")}\n") }
+    for i in start..end { app.expect_line("ok {i + 1}") }
+  }
+
+  app.exchange("changed-prefix x", "stale-prefix x")
+  app.expect_line("ok 0")
+}
+
 fn command(port: net.Port, flags: [Text]) -> exec.Command {
   program = Env.get("PROGRAM") else panic("PROGRAM isn't set")
   exec.any_program(program, ["--listen", "127.0.0.1:{port}"] + flags)
@@ -179,6 +192,15 @@ fn main() {
   largest: List<Text> = ["--allowance", "{max_allowance}"]
   with_server(port, largest, [memory("1G")], () => check_full(port))
   with_server(port, largest, [memory("1G")], () => check_fold_time(port))
+
+  // These are the least memory for the largest allowance, and the other way round.
+  with_server(port, largest, [memory("261M")], () => check_whole_allowance(port, max_allowance))
+  check_refused(port, largest, memory("260M"))
+  with_server(port, ["--allowance", "2193"], [memory("16M")], () => {
+    check_whole_allowance(port, 2193)
+  })
+
+  check_refused(port, ["--allowance", "2194"], memory("16M"))
 
   check_refused(port, largest, memory("100M"))
   check_refused(port, largest, memory("160M"))
