@@ -97,6 +97,33 @@ fn check_full(port: net.Port) {
   if apps[2].read_line() != "stale a" { panic("a full broker didn't send a notice") }
 }
 
+fn writers_port(port: net.Port) -> net.Port { port + 1 }
+
+fn writers_flags(port: net.Port) -> List<Text> { ["--writers", "127.0.0.1:{writers_port(port)}"] }
+
+// Opens `count` connections, which each send the request and get the reply.
+fn join(port: net.Port, count: Size, request: Str, reply: Str) -> List<Peer> {
+  List.filled_by(count, _ => {
+    var peer = Peer(port)
+    peer.exchange(request, reply)
+    peer
+  })
+}
+
+fn expect_full(port: net.Port) {
+  var newcomer = Peer(port)
+  newcomer.expect_line("bye full")
+}
+
+// Three apps fill the main address, and a writer still gets in.
+fn check_writers(port: net.Port) {
+  var apps = join(port, 3, "watch user:1", "ok 1")
+  expect_full(port)
+  var writer = Peer(writers_port(port))
+  writer.exchange("changed user:1", "ok 0")
+  for edit app in apps { app.expect_line("stale user:1") }
+}
+
 fn long_name(number: Int, ending: Str) -> Text {
   "{number.zero_pad(5)}-{ending}".pad_start(max_name_size, 'x')
 }
@@ -171,7 +198,12 @@ fn with_server<E>(port: net.Port, flags: [Text], variables: [exec.EnvVar], check
     settings: variables,
   }) else panic("the server didn't start")
 
-  if Exec.stream(server, :output)?.next() is none { panic("the server didn't start") }
+  // It prints a line for each address that's ready.
+  output = Exec.stream(server, :output) else panic("the output is a pipe")
+  var printed = ""
+  while printed.count("\n") < if flags.has("--writers") { 2 } else { 1 } {
+    printed.add((output.next() else panic("the server didn't start")).utf8_lossy())
+  }
 
   checks()
 
@@ -192,6 +224,7 @@ fn main() {
   largest: List<Text> = ["--allowance", "{max_allowance}"]
   with_server(port, largest, [memory("1G")], () => check_full(port))
   with_server(port, largest, [memory("1G")], () => check_fold_time(port))
+  with_server(port, largest + writers_flags(port), [memory("1G")], () => check_writers(port))
 
   // These are the least memory for the largest allowance, and the other way round.
   with_server(port, largest, [memory("261M")], () => check_whole_allowance(port, max_allowance))
