@@ -124,6 +124,39 @@ fn check_writers(port: net.Port) {
   for edit app in apps { app.expect_line("stale user:1") }
 }
 
+// Takes every place at an address, and checks that there are exactly `count`.
+fn fill(port: net.Port, count: Size) -> List<Peer> {
+  peers = join(port, count, "ping", "ok 0")
+  expect_full(port)
+  peers
+}
+
+// Neither address takes the other's places, whichever fills first, and every app hears every
+// writer.
+fn check_places(port: net.Port, app_count: Size, are_apps_first: Bool) {
+  var apps = List<Peer>()
+  if are_apps_first { apps = fill(port, app_count) }
+  var writers = fill(writers_port(port), 100)
+  if not are_apps_first { apps = fill(port, app_count) }
+
+  for i, edit writer in writers {
+    for edit app in apps { app.exchange("watch user:{i}", "ok 1") }
+    writer.exchange("changed user:{i}", "ok 0")
+    for edit app in apps { app.expect_line("stale user:{i}") }
+  }
+}
+
+// `app_count` is how many apps fit in the memory, by the count in README.md.
+fn check_places_in(port: net.Port, size: Setting, watch_count: Int, app_count: Size) {
+  flags: List<Text> = ["--allowance", "{watch_count}"]
+  with_server(port, flags, [memory(size)], () => { _ = fill(port, app_count) })
+  for are_apps_first in [true, false] {
+    with_server(port, flags + writers_flags(port), [memory(size)], () => {
+      check_places(port, app_count, are_apps_first)
+    })
+  }
+}
+
 fn long_name(number: Int, ending: Str) -> Text {
   "{number.zero_pad(5)}-{ending}".pad_start(max_name_size, 'x')
 }
@@ -225,6 +258,15 @@ fn main() {
   with_server(port, largest, [memory("1G")], () => check_full(port))
   with_server(port, largest, [memory("1G")], () => check_fold_time(port))
   with_server(port, largest + writers_flags(port), [memory("1G")], () => check_writers(port))
+
+  // There's room for fewer apps than writers, for as many, and for more.
+  check_places_in(port, "16M", allowance, app_count: 1)
+  check_places_in(port, "261M", max_allowance, app_count: 1)
+  check_places_in(port, "1G", max_allowance, app_count: 3)
+  check_places_in(port, "1G", allowance, app_count: 78)
+  check_places_in(port, "1310M", allowance, app_count: 100)
+  check_places_in(port, "1320M", allowance, app_count: 101)
+  check_places_in(port, "2G", 1, app_count: 194)
 
   // These are the least memory for the largest allowance, and the other way round.
   with_server(port, largest, [memory("261M")], () => check_whole_allowance(port, max_allowance))
