@@ -9,7 +9,7 @@ import ./scope { Scope, any_matches }
 
 const notice_added = tasks.Notify.new()
 
-pub shared port Hub = Broker { join, leave, handle, has_notices, take_notices }
+pub shared port Hub = Broker { join, leave, handle, publish, has_notices, take_notices }
 
 pub type Broker { limits: Limits, clients: Map<Int, Client> = Map(), next_id: Int = 0 }
   claim every id, client in @clients { id < @next_id and client.limits == @limits }
@@ -150,6 +150,23 @@ pub fn Broker.handle(edit self, sender: Int, request: Request) -> Reply {
   @client(sender).answer(request)
 }
 
+// Announces a change from the writers' address, which is no client's own.
+pub fn Broker.publish(edit self, change: Scope) {
+  claim every id: Int { @clients.has(id) == (old @clients).has(id) }
+
+  // It does to each client just what another client's change does.
+  claim every id, client in old @clients { @clients[id].has_heard(client, change, is_own: false) }
+
+  // Everyone who holds a changed name has a notice waiting, even if they skip their own.
+  claim every id, client in old @clients {
+    every name: Text {
+      if client.held.has(name) and change.matches(name) { @clients[id].notices.covers(name) }
+    }
+  }
+
+  @announce(none, change)
+}
+
 pub fn Broker.has_notices(self, id: Int) -> Bool {
   claim result == (@clients[id].notices.scopes.size > 0)
 
@@ -170,7 +187,7 @@ pub fn Broker.take_notices(edit self, id: Int) -> List<Scope> {
   @client(id).take_notices()
 }
 
-fn Broker.announce(edit self, writer: Int, change: Scope) {
+fn Broker.announce(edit self, writer: Int?, change: Scope) {
   claim every id: Int { @clients.has(id) == (old @clients).has(id) }
   claim every id, client in old @clients {
     @clients[id].has_heard(client, change, is_own: id == writer)

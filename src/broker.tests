@@ -49,8 +49,12 @@ fn Model.hear(edit self, change: Str) {
   })
 }
 
+fn pattern_of(verb: Str, text: Str) -> Text {
+  if verb.ends_with("-prefix") { "{text}*" } else { "{text}" }
+}
+
 fn run_model(edit models: [Model], sender: Int, verb: Str, text: Str) {
-  pattern = if verb.ends_with("-prefix") { "{text}*" } else { "{text}" }
+  pattern = pattern_of(verb, text)
   match verb.trim_suffix("-prefix") {
     "watch" => models[sender].watch(text)
     "unwatch" => models[sender].forget(pattern)
@@ -99,9 +103,15 @@ test "three clients are sent exactly what the model says" (seed: sim.Seed) {
     }
 
     (verb, text) = random_request(edit rng)
-    run_model(edit models, sender, verb, text)
     request = protocol.parse_request("{verb} {text}") else panic("the request is valid")
-    reply = protocol.format_reply(broker.handle(ids[sender], request))
+    var reply = ""
+    if request is :changed(change) and rng.below(4) == 0 {  // It comes from the writers' address.
+      for edit model in models { model.hear(pattern_of(verb, text)) }
+      broker.publish(change)
+    } else {
+      run_model(edit models, sender, verb, text)
+      reply = protocol.format_reply(broker.handle(ids[sender], request))
+    }
 
     for at, edit model in models {
       pushed = protocol.format_notices(broker.take_notices(ids[at]))

@@ -32,6 +32,7 @@ pub fn handle_connection(edit connection: listener.Connection) {
     last listener.Connection.read_line_or returned some(received) and received == line
   }
 
+  claim Hub.publish never called
   claim before Hub.has_notices(id) { is_own_id(id) }
   claim before Hub.take_notices(id) { is_own_id(id) }
   claim before Hub.handle(id, request) {

@@ -150,10 +150,10 @@ fn check_places(port: net.Port, app_count: Size, are_apps_first: Bool) {
 fn check_places_in(port: net.Port, size: Setting, watch_count: Int, app_count: Size) {
   flags: List<Text> = ["--allowance", "{watch_count}"]
   with_server(port, flags, [memory(size)], () => { _ = fill(port, app_count) })
+
+  both = flags + writers_flags(port)
   for are_apps_first in [true, false] {
-    with_server(port, flags + writers_flags(port), [memory(size)], () => {
-      check_places(port, app_count, are_apps_first)
-    })
+    with_server(port, both, [memory(size)], () => check_places(port, app_count, are_apps_first))
   }
 }
 
