@@ -11,8 +11,9 @@ import ./client { Allowance, Limits }
 import ./places
 import ./talk
 
-// So the claims of handle_connection cover every notice that leaves the broker.
-claim never uses Hub except [talk.handle_connection]
+// So the claims of these two cover every change that enters the broker, and every notice that
+// leaves.
+claim never uses Hub except [talk.handle_connection, talk.handle_writer]
 
 // By the count in README.md, one client fits in half of the memory.
 spec fn has_room(memory: Int, limits: Limits) -> Bool {
@@ -30,6 +31,7 @@ claim before Broker.new(limits) {
 // Tells application servers which of their local copies went stale.
 data Options is cli.Cli {
   listen: net.Address,          // where clients connect
+  writers: net.Address?,        // where writers have 100 places of their own
   allowance: Allowance = 1000,  // how many watches each client may have
 }
 
@@ -41,20 +43,48 @@ fn check_room(limits: Limits, memory: Int?) {
   }
 }
 
+// Serves one address until the broker shuts down. If it can't listen there, the whole broker exits.
+fn serve(
+  address: net.Address,
+  title: Literal,
+  options: listener.Options,
+  handle: concurrent fn(edit listener.Connection) fails listener.EndReason,
+) {
+  has_listened = listener.serve(
+    address.host,
+    address.port,
+    options,
+    port => Console.line("{title} on {address.line_with_port(port)}"),
+    handle,
+    talk.send_goodbye,
+  )
+  if not has_listened { tasks.quit(1) }
+}
+
+fn serve_writers(address: net.Address) {
+  claim never uses Hub except [talk.handle_writer]
+
+  serve(address, "writers", places.writer_options(), writer => talk.handle_writer(edit writer))
+}
+
 // The exit code is 2 for a bad option, and 1 for any other failure.
 fn main() {
-  Options { listen: address, allowance } = cli.read<Options>("broker")
+  Options { listen, writers, allowance } = cli.read<Options>("broker")
   limits = Limits { watches: allowance }
-  check_room(limits, runtime.read(:memory_limit))
+  memory = runtime.read(:memory_limit)
+  check_room(limits, memory)
+  options = if writers is not none and memory is some(size) {
+    places.client_options_beside_writers(limits, size)
+  } else {
+    places.client_options(limits)
+  }
+
   with Hub = Broker(limits) {
-    has_listened = listener.serve(
-      address.host,
-      address.port,
-      places.client_options(limits),
-      port => Console.line("listening on {address.line_with_port(port)}"),
-      connection => talk.handle_connection(edit connection),
-      talk.send_goodbye,
+    _ = tasks.all(
+      () => serve(listen, "listening", options, app => talk.handle_connection(edit app)),
+      () => {
+        if writers is some(address) { serve_writers(address) }
+      },
     )
-    if not has_listened { tasks.quit(1) }
   }
 }

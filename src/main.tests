@@ -1,13 +1,27 @@
 // These tests run the real main on a simulated network and clock.
 import tasks
 import server/scenarios {
-  checkpoint, close, day, run_command, send_sigterm, start_command, wait, write_bytes,
+  checkpoint, close, connect_to, day, run_command, send_sigterm, start_command, wait, write_bytes,
 }
 
 with scenarios
 
 fn with_server(scenario: fn()) {
   scenarios.run(main, settings: ["--listen", "127.0.0.1:8090", "--allowance", "3"], scenario)
+}
+
+const writers_port = 7071
+
+// The same with a writers' address, which the connections in `writers` go to.
+fn with_writers(writers: [Text], scenario: fn()) {
+  scenarios.run(
+    main,
+    settings: ["--listen", "127.0.0.1:8090", "--writers", "127.0.0.1:7071", "--allowance", "3"],
+    () => {
+      for writer in writers { connect_to(writer, writers_port) }
+      scenario()
+    },
+  )
 }
 
 // Sends text on the named connection, which stays open, and returns what arrives within a second.
@@ -377,5 +391,58 @@ test "a shutdown tells an idle client, and doesn't wait for it" {
     elapsed_ms = checkpoint().at - since.at
     expect elapsed_ms < 1000
     expect receive("app") == "bye shutdown\n"
+  })
+}
+
+test "a change at the writers' address reaches folded watches, and apps that skip their own" {
+  with_writers(["writer"], () => {
+    exceed_allowance("app")
+    expect send("app", "skip-own on\n") == "ok 3\n"
+    expect send("other", "watch b\n") == "ok 1\n"
+    expect send("writer", "changed user:11\n") == "ok 0\n"
+    expect receive("app") == "stale user:11\n"
+    expect send("writer", "changed-prefix cart:\nping\n") == "ok 0\nok 0\n"
+    expect send("app", "ping\n") == "stale-prefix cart:\nok 1\n"
+    expect send("other", "changed-prefix\n") == "stale-prefix \nok 0\n"
+    expect receive("app") == "stale-prefix \n"
+    expect send("writer", "ping\n") == "ok 0\n"
+  })
+}
+
+test "any other request at the writers' address closes the connection, and does nothing" {
+  with_writers(["writer"], () => {
+    expect send("app", "watch a\n") == "ok 1\n"
+    line = each("watch a", "unwatch a", "unwatch-prefix", "skip-own on", "skip-own off")
+    reply = write_bytes("writer", "ping\n{line}\nchanged a\n", 1s)
+    expect reply.bytes() == "ok 0\nbye bad-request\n"
+    expect reply.is_closed()
+    expect send("app", "ping\n") == "ok 1\n"
+  })
+}
+
+test "writers at both addresses that change a name at once fire its watch only once" {
+  with_writers(["writer-0", "writer-1"], () => {
+    expect send("app", "watch a\n") == "ok 1\n"
+    replies = simulate(only: [], () => tasks.map_index(3, i => send("writer-{i}", "changed a\n")))
+    expect replies == ["ok 0\n", "ok 0\n", "ok 0\n"]
+    expect send("app", "ping\n") == "stale a\nok 0\n"
+  })
+}
+
+test "the broker prints each address once it's ready" {
+  scenarios.run(main, autostart: false, () => {
+    alone = start_command("--listen 127.0.0.1:7072")
+    both = start_command("--listen 127.0.0.1:8090 --writers 127.0.0.1:7071")
+    wait(1s)
+    expect alone.stdout() == "listening on 127.0.0.1:7072\n"
+    expect both.stdout().lines().sorted()
+      == ["listening on 127.0.0.1:8090", "writers on 127.0.0.1:7071"]
+  })
+}
+
+test "a broker that can't listen at one of its two addresses exits with 1" {
+  with_server(() => {
+    (listen, writers) = each((7071, 8090), (8090, 7071), (7071, 7071))
+    expect run_command("--listen 127.0.0.1:{listen} --writers 127.0.0.1:{writers}").exit_code == 1
   })
 }

@@ -61,7 +61,43 @@ pub fn handle_connection(edit connection: listener.Connection) {
   }
 }
 
-// The listener calls this whenever a connection ends, unless handle_connection returned normally.
+// A connection at the writers' address. It never joins the broker, so it can't have a watch.
+pub fn handle_writer(edit connection: listener.Connection) {
+  claim never uses Hub except [Hub.publish]
+
+  // It announces just the change on the line that it last read.
+  claim before protocol.parse_request(line) {
+    last listener.Connection.read_line returned received and received == line
+  }
+
+  claim before Hub.publish(change) {
+    last protocol.parse_request returned some(parsed) and parsed == :changed(change)
+  }
+
+  // It's never sent a notice, and a change isn't answered until it has been announced.
+  claim before listener.Connection.send(_, bytes) {
+    bytes == "ok 0\n".bytes or bytes == "bye bad-request\n".bytes
+  }
+
+  claim before listener.Connection.send {
+    after protocol.parse_request returned some(:changed(change)) { Hub.publish(change) returned _ }
+  }
+
+  loop {
+    connection.mark_idle()
+    match protocol.parse_request(connection.read_line(max_line_size)) {
+      some(:changed(change)) => Hub.publish(change)
+      some(:ping) => {}
+      some(:watch(_) | :unwatch(_) | :skip_own(_)) | none =>
+        return connection.send("bye bad-request\n")
+    }
+
+    connection.idle_timeout = forever
+    connection.send("ok 0\n")
+  }
+}
+
+// The listener calls this whenever a connection ends, unless its handler returned normally.
 pub fn send_goodbye(socket: net.Conn, reason: listener.EndReason) {
   word = match reason {
     :full => "full"

@@ -1,6 +1,6 @@
 // Runs the built broker, whose path is in PROGRAM, on real sockets at the port in PORT. It uses the
-// longest names and many clients, fills a broker that has little memory, and times the largest
-// allowance.
+// longest names and many clients, fills both addresses in several sizes of memory, and times the
+// largest allowance.
 import exec
 import net
 import settings
@@ -34,6 +34,17 @@ fn Peer.expect_line(edit self, expected: Str) {
 fn Peer.exchange(edit self, request: Str, expected: Str) {
   @connection.send("{request}\n")
   @expect_line(expected)
+}
+
+fn Peer.expect_closed(edit self) {
+  _ = @read_line() catch :closed { return }
+  panic("a connection wasn't closed")
+}
+
+// Returns once the broker has closed its end too.
+fn Peer.leave(edit self) {
+  Net.shutdown(@socket)
+  @expect_closed()
 }
 
 // Sends a request, and returns the lines that came before its answer.
@@ -115,13 +126,42 @@ fn expect_full(port: net.Port) {
   newcomer.expect_line("bye full")
 }
 
-// Three apps fill the main address, and a writer still gets in.
-fn check_writers(port: net.Port) {
+// Three apps fill the main address, and a writer still gets in. Returns an app and a writer.
+fn check_writers(port: net.Port) -> List<Peer> {
   var apps = join(port, 3, "watch user:1", "ok 1")
   expect_full(port)
   var writer = Peer(writers_port(port))
   writer.exchange("changed user:1", "ok 0")
   for edit app in apps { app.expect_line("stale user:1") }
+
+  apps[0].exchange("skip-own on", "ok 0")
+  apps[0].exchange("watch cart:1", "ok 1")
+  apps[0].exchange("watch cart:2", "ok 2")
+  writer.exchange("changed-prefix cart:", "ok 0")
+  apps[0].exchange("ping", "stale-prefix cart:")
+  apps[0].expect_line("ok 0")
+  apps[1].exchange("ping", "ok 0")
+
+  for request in ["watch user:1", "unwatch-prefix user:", "skip-own on"] {
+    var refused = Peer(writers_port(port))
+    refused.exchange(request, "bye bad-request")
+    refused.expect_closed()
+  }
+
+  writer.exchange("ping", "ok 0")
+
+  // A place that's given up can be taken again, at either address.
+  var others = fill(writers_port(port), 99)
+  apps[2].leave()
+  var late_app = Peer(port)
+  late_app.exchange("watch user:2", "ok 1")
+  apps[1].exchange("changed user:2", "ok 0")
+  late_app.expect_line("stale user:2")
+
+  others[0].leave()
+  var late_writer = Peer(writers_port(port))
+  late_writer.exchange("ping", "ok 0")
+  [apps.remove(0), writer]
 }
 
 // Takes every place at an address, and checks that there are exactly `count`.
@@ -224,7 +264,13 @@ fn check_refused(port: net.Port, flags: [Text], limit: exec.EnvVar) {
   }
 }
 
-fn with_server<E>(port: net.Port, flags: [Text], variables: [exec.EnvVar], checks: fn() fails E) {
+// Returns the result of `checks`, once the broker has shut down.
+fn with_server<R, E>(
+  port: net.Port,
+  flags: [Text],
+  variables: [exec.EnvVar],
+  checks: fn() -> R fails E,
+) -> R {
   :started(server) = exec.start(command(port, flags), exec.Start {
     output: :pipe,
     error: :inherit,
@@ -238,13 +284,15 @@ fn with_server<E>(port: net.Port, flags: [Text], variables: [exec.EnvVar], check
     printed.add((output.next() else panic("the server didn't start")).utf8_lossy())
   }
 
-  checks()
+  outcome = checks()
 
   // On Windows, :term is a kill.
   stopped = exec.stop(server, :term, 10s)
   if stopped is not :exited(0) and Process.system() is not :windows {
     panic("the server didn't stop cleanly")
   }
+
+  outcome
 }
 
 fn main() {
@@ -257,7 +305,10 @@ fn main() {
   largest: List<Text> = ["--allowance", "{max_allowance}"]
   with_server(port, largest, [memory("1G")], () => check_full(port))
   with_server(port, largest, [memory("1G")], () => check_fold_time(port))
-  with_server(port, largest + writers_flags(port), [memory("1G")], () => check_writers(port))
+
+  both = largest + writers_flags(port)
+  var remaining = with_server(port, both, [memory("1G")], () => check_writers(port))
+  for edit peer in remaining { peer.expect_line("bye shutdown") }
 
   // There's room for fewer apps than writers, for as many, and for more.
   check_places_in(port, "16M", allowance, app_count: 1)
