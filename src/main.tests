@@ -24,6 +24,11 @@ fn with_writers(writers: [Text], scenario: fn()) {
   )
 }
 
+// Runs the scenario on a broker with one address, and again with `connections` at the writers'.
+fn at_each_address(connections: [Text], scenario: fn()) {
+  if each(false, true) { with_writers(connections, scenario) } else { with_server(scenario) }
+}
+
 // Sends text on the named connection, which stays open, and returns what arrives within a second.
 fn send(connection: Str, text: Str) -> Text {
   write_bytes(connection, text, 1s).bytes().utf8_lossy()
@@ -195,7 +200,7 @@ test "a client is removed from the broker however its connection ends" {
 }
 
 test "half a line isn't taken for a request when its connection closes" {
-  with_server(() => {
+  at_each_address(["writer"], () => {
     expect send("app", "watch a\n") == "ok 1\n"
     expect send("writer", "changed a") == ""
     close("writer")
@@ -205,7 +210,7 @@ test "half a line isn't taken for a request when its connection closes" {
 }
 
 test "a client may listen in silence, but not before its first request or within a line" {
-  with_server(() => {
+  at_each_address(["silent", "stalled", "writer"], () => {
     expect send("app", "watch a\n") == "ok 1\n"
     expect receive("silent") == ""
     expect send("stalled", "ping\nwat") == "ok 0\n"
@@ -218,7 +223,7 @@ test "a client may listen in silence, but not before its first request or within
 }
 
 test "a silence before the first request, or within a line, may last for 60 s" {
-  with_server(() => {
+  at_each_address(["app"], () => {
     (start, reply) = each(("", ""), ("wat", ""), ("ping\nwat", "ok 0\n"))
     expect send("app", start) == reply
     wait(57s)
@@ -238,7 +243,7 @@ test "a notice doesn't wait for the rest of a request" {
 }
 
 test "a client that stops reading delays no writer, and misses nothing when it resumes" {
-  with_server(() => {
+  at_each_address(["writer"], () => {
     exceed_allowance("app")
     names = List.filled_by(1500, i => "user:1{i.zero_pad(4)}" + "x".repeat(300))
     for batch in names.chunks(100) {
@@ -374,7 +379,7 @@ test "a client is counted as about 7 MB at the default allowance, and 140 MB at 
 }
 
 test "a bad line closes the connection" {
-  with_server(() => {
+  at_each_address(["app"], () => {
     line = each("eat pears", "watch " + "a".repeat(1025), "a".repeat(5000))
     reply = write_bytes("app", "ping\n{line}\nping\n", 1s)
     expect reply.bytes() == "ok 0\nbye bad-request\n"
@@ -383,7 +388,7 @@ test "a bad line closes the connection" {
 }
 
 test "a shutdown tells an idle client, and doesn't wait for it" {
-  with_server(() => {
+  at_each_address(["app"], () => {
     expect send("app", "ping\n") == "ok 0\n"
     since = checkpoint()
     send_sigterm()
@@ -444,5 +449,33 @@ test "a broker that can't listen at one of its two addresses exits with 1" {
   with_server(() => {
     (listen, writers) = each((7071, 8090), (8090, 7071), (7071, 7071))
     expect run_command("--listen 127.0.0.1:{listen} --writers 127.0.0.1:{writers}").exit_code == 1
+  })
+}
+
+test "a writer may stay silent between requests" {
+  at_each_address(["writer"], () => {
+    expect send("writer", each("ping\n", "changed a\n")) == "ok 0\n"
+    wait(day * 400)
+    expect send("writer", "changed a\n") == "ok 0\n"
+  })
+}
+
+test "a writer may announce the longest name, even with CR LF, but no longer one" {
+  at_each_address(["writer"], () => {
+    name = "é".repeat(512)
+    (verb, notice) = each(("changed", "stale"), ("changed-prefix", "stale-prefix"))
+    expect send("app", "watch {name}\n") == "ok 1\n"
+    expect send("writer", "{verb} {name}\r\n{verb} {name}x\n") == "ok 0\nbye bad-request\n"
+    expect receive("app") == "{notice} {name}\n"
+  })
+}
+
+test "a connection that begins with an HTTP request line is closed with no goodbye" {
+  at_each_address(["browser"], () => {
+    expect send("app", "watch a\n") == "ok 1\n"
+    reply = write_bytes("browser", "POST / HTTP/1.1\r\n\r\nchanged a\n", 1s)
+    expect reply.bytes() == ""
+    expect reply.is_closed()
+    expect send("app", "ping\n") == "ok 1\n"
   })
 }
