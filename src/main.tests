@@ -1,4 +1,5 @@
 // These tests run the real main on a simulated network and clock.
+import fake_net
 import tasks
 import server/scenarios {
   checkpoint, close, connect_to, day, run_command, send_sigterm, start_command, wait, write_bytes,
@@ -477,5 +478,25 @@ test "a connection that begins with an HTTP request line is closed with no goodb
     expect reply.bytes() == ""
     expect reply.is_closed()
     expect send("app", "ping\n") == "ok 1\n"
+  })
+}
+
+// Connects to the writers' address from `source`, and returns the answer to a ping.
+fn ping_from(source: Str, edit sockets: List<net.Conn>) -> Text {
+  fake_net.at(source)
+  socket = net.connect("127.0.0.1", writers_port)
+  var connection = listener.wrap_outgoing(socket.id(), 1s)
+  sockets.push(socket)
+  connection.send("ping\n")
+  connection.read_line(100).utf8_lossy()
+}
+
+test "the writers' address has exactly 100 places, wherever the writers come from" {
+  with_writers([], () => {
+    source = each("10.1.2.3", "93.184.216.34")
+    var sockets = List<net.Conn>()
+    replies = List.filled_by(100, _ => ping_from(source, edit sockets) catch _ { "" })
+    expect replies.count(reply => reply == "ok 0") == 100
+    expect (ping_from("10.9.9.9", edit sockets) catch _ { "" }) == "bye full"
   })
 }
