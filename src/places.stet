@@ -50,5 +50,7 @@ pub fn writer_options() -> listener.Options {
     ..common_options(),
     max_connections: for_writers,
     memory_per_connection: 64 << 10,  // A writer has only its buffers.
+    // Without this, one public IP address would be turned away while places are free.
+    behind_proxy: true,
   }
 }
