@@ -41,4 +41,5 @@ None.
 - A full address turns newcomers away with `bye full`. It never ends a connection to make room.
 - A full main address may admit a few new IP addresses, so that one can't take every place.
 - If a client is partway through a line, everyone's `bye shutdown` may wait for up to 4 s.
+- `STET_MEMORY=0` turns the memory limit off, and then no allowance is too large for it.
 - Nothing is saved. A restart ends every connection, so every client drops its copies.

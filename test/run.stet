@@ -269,12 +269,14 @@ fn with_server<R, E>(
   port: net.Port,
   flags: [Text],
   variables: [exec.EnvVar],
+  limits: [exec.ResourceLimit] = [],
   checks: fn() -> R fails E,
 ) -> R {
   :started(server) = exec.start(command(port, flags), exec.Start {
     output: :pipe,
     error: :inherit,
     settings: variables,
+    limits,
   }) else panic("the server didn't start")
 
   // It prints a line for each address that's ready.
@@ -319,7 +321,12 @@ fn main() {
   check_places_in(port, "1320M", allowance, app_count: 101)
   check_places_in(port, "2G", 1, app_count: 194)
 
-  // These are the least memory for the largest allowance, and the other way round.
+  fewest_files = exec.ResourceLimit { resource: :files, soft: 320, hard: 320 }
+  with_server(port, writers_flags(port), [memory("2G")], limits: [fewest_files], () => {
+    check_places(port, app_count: 100, are_apps_first: true)
+  })
+
+  // The largest allowance just fits in 261 MiB, and 2,193 in the least memory that Stet allows.
   with_server(port, largest, [memory("261M")], () => check_whole_allowance(port, max_allowance))
   check_refused(port, largest, memory("260M"))
   with_server(port, ["--allowance", "2193"], [memory("16M")], () => {
