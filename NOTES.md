@@ -1,7 +1,9 @@
 # Notes
 
 ## Open questions about the spec
-None.
+- Does "restating never costs me a notice for a name outside the prefix" mean that none is lost?
+  Rule 12 takes it so. It can't also mean that no notice covers such a name: a wider `stale-prefix`
+  is sent whole, and a restatement's notices and watches are folded with the client's others.
 
 ## Rules that must always hold
 1. If I hold a name and someone else changes it, I'm told, however my watches were folded.
@@ -9,11 +11,19 @@ None.
 3. If I skip my own changes, I still hear everyone else's, even to a name that I just changed.
 4. My watch on a single name fires once, and is then forgotten.
 5. My watches are widened only when I exceed my allowance, and then to the narrowest shared prefix.
-6. I'm not told of a change that touches none of my watches.
+6. I'm not told of a change that touches neither my watches nor my open restatement.
 7. A broker that starts has room for one client's whole allowance.
 8. However many apps are connected, a writer that finds a free place at the writers' address is
    heard by every app that holds the name.
 9. A connection at the writers' address never has a watch, and is never sent a notice.
+10. If I hold a name, and watch it again between my last `restate` and `restate-end`, there's no
+    moment at which someone else's change to it goes unheard.
+11. Once `restate-end` is answered, I'm told only of changes that touch my watches, which are just
+    those that `unwatch-prefix` in place of `restate` would have left.
+12. Restating never takes me over my allowance, or makes me miss a notice for a name outside the
+    prefix.
+13. My restatement affects no other client. Only my `restate-end`, or the end of my connection,
+    closes it, and nothing narrows it.
 
 ## Other rules
 - There's no sign-in. Anyone who can reach an address can cause needless notices, and can take every
@@ -22,8 +32,10 @@ None.
 - The operator sets the allowance, with one number that applies to each connection.
 - The "narrowest" prefix is the longest, in bytes, that two watches share. So all of
   `application:session:` is folded into one watch before names under `u:` are folded at all.
-- A folded watch ends only when one change, or one request to unwatch, covers the whole prefix. So a
-  long-lived client's watches only grow wider, unless it unwatches a prefix and starts on it again.
+- A folded watch ends only when one change, or one request to unwatch or restate, covers the whole
+  prefix. The broker never narrows one by itself.
+- A restatement's notices count toward the 1,000 that may wait for a slow client.
+- Restating a whole allowance costs about what watching it the first time, in the same order, does.
 - A writer's "own" changes are those that it announces on the same connection.
 - If several shared prefixes are equally long, the first in byte order is folded.
 - A folded prefix never ends in the middle of a character.
@@ -31,10 +43,12 @@ None.
 - Notices that wait together are sent in byte order, and those that repeat or overlap are merged.
 - A `stale-prefix` may be wider than the client's watches. One that was folded for a slow client
   may also cover names that didn't change, and their watches stay.
-- An empty prefix is sent with its space, as in `stale-prefix `. A request may leave the space out.
+- An empty prefix is sent with its space, as in `stale-prefix ` or `has-fold `. A request may leave
+  the space out.
 - Names are compared byte for byte. Unicode's line and paragraph separators and its marks of
   direction count as control characters. Only U+0020 counts as a space, so split lines at that.
-- A request may end in LF or CR LF. Any line that isn't a valid request ends the connection.
+- A request may end in LF or CR LF. Any line that isn't a valid request ends the connection, and so
+  does a `restate` or `restate-end` that's refused. Notices that are still waiting then aren't sent.
 - A connection that begins with an HTTP request line is closed with no `bye bad-request`.
 - A client has 60 s to begin its first request, and after that may stay silent between requests
   forever. It's disconnected if it stalls for 60 s within a line, or while a write to it is blocked.
