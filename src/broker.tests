@@ -49,6 +49,15 @@ fn Model.hear(edit self, change: Str) {
   })
 }
 
+// No allowance here is large enough to fill a page.
+fn Model.list_folds(edit self, cursor: Str) {
+  for prefix in all_names.sorted() {
+    if @watches.has("{prefix}*") and (cursor == "" or prefix > cursor) {
+      @output.add("has-fold {prefix}\n")
+    }
+  }
+}
+
 fn pattern_of(verb: Str, text: Str) -> Text {
   if verb.ends_with("-prefix") { "{text}*" } else { "{text}" }
 }
@@ -59,6 +68,7 @@ fn run_model(edit models: [Model], sender: Int, verb: Str, text: Str) {
     "watch" => models[sender].watch(text)
     "unwatch" => models[sender].forget(pattern)
     "skip-own" => models[sender].skips_own = text == "on"
+    "list-folds" => models[sender].list_folds(text)
     "changed" => {
       for id, edit model in models {
         if id != sender or not model.skips_own { model.hear(pattern) }
@@ -76,12 +86,13 @@ fn random_request(edit rng: random.Rng) -> (Text, Text) {
   for _ in 0..=rng.below(3) { name.add(letters[rng.below(letters.size)]) }
 
   prefix = if rng.below(8) == 0 { "" } else { name[..] }
-  match rng.below(16) {
+  match rng.below(17) {
     0 => ("skip-own", if rng.below(3) == 0 { "off" } else { "on" })
     1 => ("unwatch", name)
     2 => ("unwatch-prefix", prefix)
     3 => ("changed-prefix", prefix)
     4..=6 => ("changed", name)
+    7 => ("list-folds", prefix)
     else => ("watch", name)
   }
 }

@@ -3,6 +3,8 @@ import ./protocol { Reply, Request }
 import ./scope { Scope, any_matches }
 import ./scope_set { ScopeSet, is_narrowest_fold }
 
+const max_listed_folds = 100
+
 // How many watches, or unsent notices, a client may have.
 pub type Allowance = Int where 1 <= it <= 100_000
 
@@ -86,11 +88,12 @@ pub fn Client.answer(edit self, request: Request) -> Reply {
   claim match request {
     :watch(name) => @has_watched(old self, name, result.folded)
     :unwatch(scope) => result.folded is none and @watches.is_without(old @watches, scope)
-    :changed(_) | :skip_own(_) | :ping => result.folded is none and @watches == old @watches
+    :changed(_) | :skip_own(_) | :list_folds(_) | :ping =>
+      result.folded is none and @watches == old @watches
   }
 
   notices = @take_notices()
-  var folded: Text? = none
+  var folded: Text? = none, listed_folds = List<Text>()
   match request {
     :watch(name) => {
       @watches.insert(Scope.name(name))
@@ -102,10 +105,11 @@ pub fn Client.answer(edit self, request: Request) -> Reply {
       @held = proof_only(@held.filter(name => not scope.matches(name)))
     }
     :skip_own(is_on) => @skips_own = is_on
+    :list_folds(cursor) => listed_folds = @watches.prefixes_after(cursor, max_listed_folds)
     :changed(_) | :ping => {}
   }
 
-  Reply { notices, folded, watch_count: @watches.scopes.size }
+  Reply { notices, folded, listed_folds, watch_count: @watches.scopes.size }
 }
 
 // True if the change is to a name that the client watches, and isn't one that it skips.

@@ -7,9 +7,11 @@ import server/scenarios {
 
 with scenarios
 
-fn with_server(scenario: fn()) {
-  scenarios.run(main, settings: ["--listen", "127.0.0.1:8090", "--allowance", "3"], scenario)
+fn with_allowance(allowance: Text, scenario: fn()) {
+  scenarios.run(main, settings: ["--listen", "127.0.0.1:8090", "--allowance", allowance], scenario)
 }
+
+fn with_server(scenario: fn()) { with_allowance("3", scenario) }
 
 const writers_port = 7071
 
@@ -418,7 +420,8 @@ test "a change at the writers' address reaches folded watches, and apps that ski
 test "any other request at the writers' address closes the connection, and does nothing" {
   with_writers(["writer"], () => {
     expect send("app", "watch a\n") == "ok 1\n"
-    line = each("watch a", "unwatch a", "unwatch-prefix", "skip-own on", "skip-own off")
+    line =
+      each("watch a", "unwatch a", "unwatch-prefix", "skip-own on", "skip-own off", "list-folds")
     reply = write_bytes("writer", "ping\n{line}\nchanged a\n", 1s)
     expect reply.bytes() == "ok 0\nbye bad-request\n"
     expect reply.is_closed()
@@ -498,5 +501,30 @@ test "the writers' address has exactly 100 places, wherever the writers come fro
     replies = List.filled_by(100, _ => ping_from(source, edit sockets) catch _ { "" })
     expect replies.count(reply => reply == "ok 0") == 100
     expect (ping_from("10.9.9.9", edit sockets) catch _ { "" }) == "bye full"
+  })
+}
+
+// The lines that list the folds from k`start` up to, but not including, k`end`.
+fn fold_lines(start: Int, end: Int) -> Text {
+  List.filled_by(end - start, i => "has-fold k{(start + i).zero_pad(3)}\n").join("")
+}
+
+test "folds are listed 100 at a time, from strictly after any prefix" {
+  with_allowance("150", () => {
+    requests = List.filled_by(150, i => "watch k{i.zero_pad(3)}a\nwatch k{i.zero_pad(3)}b\n")
+    expect send("app", requests.join("")).ends_with("folded k149\nok 150\n")
+    expect send("app", "list-folds\n") == fold_lines(0, 100) + "ok 150\n"
+    expect send("app", "list-folds k099\n") == fold_lines(100, 150) + "ok 150\n"
+    expect send("app", "list-folds k1485\n") == "has-fold k149\nok 150\n"
+    expect send("app", "list-folds k149\n") == "ok 150\n"
+    expect send("other", "list-folds\n") == "ok 0\n"
+  })
+}
+
+test "a fold of everything is listed with its space, even after an empty prefix" {
+  with_allowance("1", () => {
+    expect send("app", "watch a\nwatch b\n") == "ok 1\nfolded \nok 1\n"
+    expect send("app", each("list-folds\n", "list-folds \n")) == "has-fold \nok 1\n"
+    expect send("app", "list-folds a\n") == "ok 1\n"
   })
 }

@@ -4,12 +4,19 @@ import ./scope { Scope }
 pub const max_name_size = 1024
 pub const max_line_size = max_name_size + 32  // There's room for any verb, and the line's end.
 
-pub type Request = watch(Text) | unwatch(Scope) | changed(Scope) | skip_own(Bool) | ping
+pub type Request =
+  | watch(Text)
+  | unwatch(Scope)
+  | changed(Scope)
+  | skip_own(Bool)
+  | list_folds(Text)  // those after this prefix, or from the first if it's empty
+  | ping
 
 // The answer to a request, and the notices that have to reach the client before it.
 pub data Reply {
   notices: List<Scope>,
   folded: Text? = none,  // the prefix that some watches were folded into, to make room
+  listed_folds: List<Text> = [],
   watch_count: Size,
 }
 
@@ -35,6 +42,7 @@ spec fn spells(line: [u8], request: Request) -> Bool {
     :changed(scope) if scope.is_prefix => has_words(line, "changed-prefix", scope.text)
     :changed(scope) => scope.text != "" and has_words(line, "changed", scope.text)
     :skip_own(is_on) => has_words(line, "skip-own", if is_on { "on" } else { "off" })
+    :list_folds(cursor) => has_words(line, "list-folds", cursor)
     :ping => has_words(line, "ping", "")
   }
 }
@@ -64,6 +72,7 @@ pub fn parse_request(line: [u8]) -> Request? {
     "changed" if text != "" => :changed(Scope.name(text))
     "changed-prefix" => :changed(Scope.prefix(text))
     "skip-own" if text is "on" | "off" => :skip_own(text == "on")
+    "list-folds" => :list_folds(text)
     "ping" if text == "" => :ping
     else => none
   }
@@ -91,11 +100,13 @@ pub fn format_notices(notices: [Scope]) -> Text {
 
 pub fn format_reply(reply: Reply) -> Text {
   spec fold_line = if reply.folded is some(prefix) { line_of("folded", prefix) } else { [] }
+  spec listing = reply.listed_folds.flat_map(prefix => line_of("has-fold", prefix))
   claim result.bytes
-    == notice_lines(reply.notices) + fold_line + line_of("ok", "{reply.watch_count}")
+    == notice_lines(reply.notices) + fold_line + listing + line_of("ok", "{reply.watch_count}")
 
   var lines = format_notices(reply.notices)
   if reply.folded is some(prefix) { lines.add("folded {prefix}\n") }
+  for prefix in reply.listed_folds { lines.add("has-fold {prefix}\n") }
   lines.add("ok {reply.watch_count}\n")
   lines
 }

@@ -9,13 +9,15 @@ test "each request is parsed" {
   expect parse_request(each("changed-prefix", "changed-prefix ")) == :changed(Scope.prefix(""))
   expect parse_request("skip-own on") == :skip_own(true)
   expect parse_request("skip-own off") == :skip_own(false)
+  expect parse_request("list-folds a") == :list_folds("a")
+  expect parse_request(each("list-folds", "list-folds ")) == :list_folds("")
   expect parse_request("ping") == :ping
 }
 
 test "a line with a missing, extra or unknown word is refused" {
   line = each("", "watch", "watch ", "watch a b", "watch  a", "changed", "ping a", "WATCH a")
   expect parse_request(line) is none
-  expect parse_request(each("unwatch", "skip-own", "skip-own yes")) is none
+  expect parse_request(each("unwatch", "skip-own", "skip-own yes", "list-folds a b")) is none
 }
 
 test "a name can't hold anything that a client might take for the end of a line" {
@@ -38,6 +40,11 @@ test "a name can have 1,024 bytes and no more" {
 test "notices come before the answer" {
   reply = Reply { notices: [scope_of("a"), scope_of("b*")], watch_count: 2 }
   expect format_reply(reply) == "stale a\nstale-prefix b\nok 2\n"
+}
+
+test "listed folds come between the notices and the answer" {
+  reply = Reply { notices: [scope_of("c")], listed_folds: ["a", "b"], watch_count: 2 }
+  expect format_reply(reply) == "stale c\nhas-fold a\nhas-fold b\nok 2\n"
 }
 
 expect format_notices([scope_of("*")]) == "stale-prefix \n"

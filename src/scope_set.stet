@@ -56,6 +56,19 @@ pub fn ScopeSet.overlaps(self, scope: Scope) -> Bool {
     or (at < @scopes.size and @scopes[at].overlaps(scope))
 }
 
+// The first `limit` prefixes in the set that come after `cursor`. An empty cursor skips none, not
+// even the empty prefix.
+pub fn ScopeSet.prefixes_after(self, cursor: Str, limit: Size) -> List<Text> {
+  start = if cursor == "" { 0 } else { @scopes.partition_point(member => member.text <= cursor) }
+  var prefixes = List<Text>()
+  for member in @scopes[start..] {
+    if prefixes.size == limit { break }
+    if member.is_prefix { prefixes.push(member.text) }
+  }
+
+  prefixes
+}
+
 // Adds the names that `scope` matches. It takes the place of any scopes that it contains.
 pub fn ScopeSet.insert(edit self, scope: Scope) {
   claim every name: Text {

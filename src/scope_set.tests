@@ -37,6 +37,13 @@ test "removing takes only the scopes that are wholly covered" {
   expect after_removing("a ab ac* b", each("ac", "acd", "acd*", "z")) == "a ab ac* b"
 }
 
+test "a listing skips names, and the prefixes up to its cursor" {
+  set = set_of("a b* c d* e* é*")
+  expect set.prefixes_after(each("", "a"), 2) == ["b", "d"]
+  expect set.prefixes_after(each("b", "bz", "c"), 9) == ["d", "e", "é"]
+  expect set.prefixes_after("é", 9).is_empty()
+}
+
 // Inserts the words one by one, within the limit.
 fn folded(words: Str, limit: Int) -> Text {
   var set = ScopeSet()

@@ -88,7 +88,7 @@ pub fn handle_writer(edit connection: listener.Connection) {
     match protocol.parse_request(connection.read_line(max_line_size)) {
       some(:changed(change)) => Hub.publish(change)
       some(:ping) => {}
-      some(:watch(_) | :unwatch(_) | :skip_own(_)) | none =>
+      some(:watch(_) | :unwatch(_) | :skip_own(_) | :list_folds(_)) | none =>
         return connection.send("bye bad-request\n")
     }
 
