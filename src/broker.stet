@@ -53,38 +53,59 @@ pub fn Broker.leave(edit self, id: Int) {
 }
 
 // The reply is made in the same step as the request, so a notice that comes before the answer to a
-// watch is never about a later change.
-pub fn Broker.handle(edit self, sender: Int, request: Request) -> Reply {
+// watch is never about a later change. There's no reply to a request that's refused.
+pub fn Broker.handle(edit self, sender: Int, request: Request) -> Reply? {
   spec before = (old @clients)[sender]
   claim every _, client in @clients { client.watches.scopes.size <= @limits.watches }
   claim if request is :watch(name) { @clients[sender].held.has(name) }
-  claim result.watch_count == @clients[sender].watches.scopes.size
-  claim @clients[sender].notices.scopes.is_empty()  // They're in the reply, and aren't sent twice.
   claim @clients[sender].skips_own
     == if request is :skip_own(is_on) { is_on } else { before.skips_own }
 
-  // Only a watch that's over the allowance causes a fold, which is the narrowest and is reported.
-  claim if request is :watch(name) {
-    @clients[sender].has_watched(before, name, result.folded)
+  // Only a `restate` or a `restate-end` that's out of turn is refused, and then nothing changes.
+  claim (result is none) == match request {
+    :restate(prefix) => before.restatement is some(open) and not open.text.starts_with(prefix)
+    :restate_end => before.restatement is none
+    else => false
+  }
+
+  claim if result is some(reply) {
+    reply.watch_count == @clients[sender].watches.scopes.size
+      // They're in the reply, and aren't sent twice.
+      and @clients[sender].notices.scopes.is_empty()
   } else {
-    result.folded is none
+    identical(self, old self)
+  }
+
+  // Only a watch that's over the allowance causes a fold, which is the narrowest and is reported.
+  claim if result is some(reply) {
+    if request is :watch(name) {
+      @clients[sender].has_watched(before, name, reply.folded)
+    } else {
+      reply.folded is none
+    }
   }
 
   claim if request is :unwatch(scope) { @clients[sender].watches.is_without(before.watches, scope) }
 
   // The sender goes on holding each name until it gives it up, or is sent a notice for it.
-  claim every name: Text {
-    @clients[sender].held.has(name) == before.holds_after(request, result, name)
+  claim if result is some(reply) {
+    every name: Text {
+      @clients[sender].held.has(name) == before.holds_after(request, reply, name)
+    }
   }
 
-  // The harm, without `held`: a watch is never lost unless it's unwatched or its change is
-  // reported.
+  // The harm, without `held`: a watch is never lost unless it's unwatched, its change is
+  // reported, or a restatement takes its place.
   claim every name: Text {
     if before.watches.covers(name) and not @clients[sender].watches.covers(name) {
       (request is :unwatch(scope) and scope.matches(name))
         or (request is :changed(change)
           and change.matches(name)
-          and any_matches(result.notices, name))
+          and result is some(reply)
+          and any_matches(reply.notices, name))
+        or (request is :restate(prefix)
+          and name.starts_with(prefix)
+          and @clients[sender].is_restating(name))
     }
   }
 
@@ -110,10 +131,10 @@ pub fn Broker.handle(edit self, sender: Int, request: Request) -> Reply {
 
   // A change reaches all who watch it, including a writer that doesn't skip. The watches that it
   // covers are used up, so one on a single name fires once, and the rest stay.
-  claim if request is :changed(change) {
+  claim if request is :changed(change) and result is some(reply) {
     every id, client in old @clients {
       after = @clients[id]
-      notices = if id == sender { result.notices } else { after.notices.scopes }
+      notices = if id == sender { reply.notices } else { after.notices.scopes }
       if client.is_owed_notice(change, is_own: id == sender) {
         client.is_told(notices, change) and after.watches.is_without(client.watches, change)
       }
@@ -136,16 +157,19 @@ pub fn Broker.handle(edit self, sender: Int, request: Request) -> Reply {
   }
 
   // A sender that isn't owed one is only sent what was already waiting.
-  claim if not (request is :changed(change) and before.is_owed_notice(change, is_own: true)) {
-    result.notices == before.notices.scopes
-      and (request is :watch(_) | :unwatch(_) or @clients[sender].watches == before.watches)
+  spec is_sender_owed = request is :changed(change) and before.is_owed_notice(change, is_own: true)
+  claim if not is_sender_owed and result is some(reply) {
+    reply.notices == before.notices.scopes
+      and (request is :watch(_) | :unwatch(_) | :restate(_)
+        or @clients[sender].watches == before.watches)
   }
 
   // A writer's skipped change costs it no watch, and adds no notice.
-  claim if request is :changed(_) and before.skips_own {
-    @clients[sender].watches == before.watches and result.notices == before.notices.scopes
+  claim if request is :changed(_) and before.skips_own and result is some(reply) {
+    @clients[sender].watches == before.watches and reply.notices == before.notices.scopes
   }
 
+  if not @client(sender).may_send(request) { return none }
   if request is :changed(change) { @announce(sender, change) }
   @client(sender).answer(request)
 }

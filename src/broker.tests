@@ -24,7 +24,18 @@ fn includes(outer: Str, inner: Str) -> Bool {
   all_names.all(name => not matches(inner, name) or matches(outer, name))
 }
 
-type Model { allowance: Int, watches: List<Text> = [], skips_own: Bool = false, output: Text = "" }
+type Model {
+  allowance: Int,
+  watches: List<Text> = [],
+  restatement: Text? = none,
+  skips_own: Bool = false,
+  output: Text = "",
+}
+
+fn Model.refuses(self, verb: Str, text: Str) -> Bool {
+  open = @restatement else return verb == "restate-end"
+  verb == "restate" and not includes("{text}*", open)
+}
 
 fn Model.forget(edit self, pattern: Str) { @watches.retain(watch => not includes(pattern, watch)) }
 
@@ -41,7 +52,8 @@ fn Model.watch(edit self, name: Str) {
 
 fn Model.hear(edit self, change: Str) {
   changed = all_names.filter(name => matches(change, name))
-  if not changed.any(name => @watches.any(watch => matches(watch, name))) { return }
+  heard = if @restatement is some(open) { @watches + [open] } else { @watches }
+  if not changed.any(name => heard.any(pattern => matches(pattern, name))) { return }
   @forget(change)
   @output.add(match change.strip_suffix("*") {
     some(prefix) => "stale-prefix {prefix}\n"
@@ -68,6 +80,11 @@ fn run_model(edit models: [Model], sender: Int, verb: Str, text: Str) {
     "watch" => models[sender].watch(text)
     "unwatch" => models[sender].forget(pattern)
     "skip-own" => models[sender].skips_own = text == "on"
+    "restate" => {
+      models[sender].forget("{text}*")
+      models[sender].restatement = "{text}*"
+    }
+    "restate-end" => models[sender].restatement = none
     "list-folds" => models[sender].list_folds(text)
     "changed" => {
       for id, edit model in models {
@@ -86,13 +103,15 @@ fn random_request(edit rng: random.Rng) -> (Text, Text) {
   for _ in 0..=rng.below(3) { name.add(letters[rng.below(letters.size)]) }
 
   prefix = if rng.below(8) == 0 { "" } else { name[..] }
-  match rng.below(17) {
+  match rng.below(20) {
     0 => ("skip-own", if rng.below(3) == 0 { "off" } else { "on" })
     1 => ("unwatch", name)
     2 => ("unwatch-prefix", prefix)
     3 => ("changed-prefix", prefix)
     4..=6 => ("changed", name)
     7 => ("list-folds", prefix)
+    8 => ("restate", prefix)
+    9 => ("restate-end", "")
     else => ("watch", name)
   }
 }
@@ -119,9 +138,11 @@ test "three clients are sent exactly what the model says" (seed: sim.Seed) {
     if request is :changed(change) and rng.below(4) == 0 {  // It comes from the writers' address.
       for edit model in models { model.hear(pattern_of(verb, text)) }
       broker.publish(change)
+    } else if models[sender].refuses(verb, text) {
+      expect broker.handle(ids[sender], request) is none
     } else {
       run_model(edit models, sender, verb, text)
-      reply = protocol.format_reply(broker.handle(ids[sender], request))
+      reply = protocol.format_reply(broker.handle(ids[sender], request) else panic("it's refused"))
     }
 
     for at, edit model in models {

@@ -22,24 +22,44 @@ pub type Client {
   pub readonly watches: ScopeSet = ScopeSet(),
   pub readonly notices: ScopeSet = ScopeSet(),  // These have yet to be sent.
 
-  // The names that the client may have copies of: it has watched them, and has neither unwatched
-  // them nor been sent a notice since. Only proofs use this, so it takes no memory.
+  // The prefix under which the client is naming again what it holds. Until it has finished, it
+  // hears every change there. This isn't among the watches, so nothing counts, folds or ends it.
+  pub readonly restatement: Scope? = none,
+
+  // The names that the client may have copies of: it has watched them, and since then has neither
+  // given them up nor been sent a notice. Only proofs use this, so it takes no memory.
   pub readonly held: ProofOnly<List<Text>> = proof_only([]),
+
+  // The names that it has watched since its last `restate`. This is only for proofs too.
+  pub readonly restated: ProofOnly<List<Text>> = proof_only([]),
 }
   claim @watches.scopes.size <= @limits.watches
   claim @notices.scopes.size <= @limits.notices
 
-  // The broker never loses track of a copy: it's still watched, or its notice is on the way.
+  // The broker never loses track of a copy: it's still watched, or its notice is on the way, or an
+  // open restatement stands in for its watch.
   claim every name: Text {
-    if @held.has(name) { @watches.covers(name) or @notices.covers(name) }
+    if @held.has(name) {
+      @watches.covers(name) or @notices.covers(name) or @has_to_restate(name)
+    }
   }
 
 pub fn Client.new(limits: Limits) -> Client { Client { limits } }
 
+pub spec fn Client.is_restating(self, name: Str) -> Bool {
+  @restatement is some(scope) and scope.matches(name)
+}
+
+// True if `restate-end` would give the name up.
+pub spec fn Client.has_to_restate(self, name: Text) -> Bool {
+  @is_restating(name) and not @restated.has(name)
+}
+
 // What it means to hold a name, once a request has had its reply. A notice in the reply comes
 // before the answer, so it doesn't end a watch that the request makes.
 pub spec fn Client.holds_after(self, request: Request, reply: Reply, name: Text) -> Bool {
-  is_given_up = request is :unwatch(scope) and scope.matches(name)
+  is_given_up = (request is :unwatch(scope) and scope.matches(name))
+    or (request is :restate_end and @has_to_restate(name))
   request == :watch(name)
     or (@held.has(name) and not is_given_up and not any_matches(reply.notices, name))
 }
@@ -61,8 +81,18 @@ pub spec fn Client.has_watched(self, before: Client, name: Text, folded: Text?) 
   }
 }
 
+// A restatement can only start over as wide as it was, since the names under it may have no watch.
+pub fn Client.may_send(self, request: Request) -> Bool {
+  match request {
+    :restate(prefix) => @restatement is not some(open) or Scope.prefix(prefix).contains(open)
+    :restate_end => @restatement is not none
+    :watch(_) | :unwatch(_) | :changed(_) | :skip_own(_) | :list_folds(_) | :ping => true
+  }
+}
+
 // Does the part of a request that concerns only the client who sent it.
 pub fn Client.answer(edit self, request: Request) -> Reply {
+  proved require @may_send(request)
   claim result.notices == old @notices.scopes and result.watch_count == @watches.scopes.size
   claim if request is :watch(name) { @held.has(name) and @watches.covers(name) }
   claim every name: Text {
@@ -78,17 +108,21 @@ pub fn Client.answer(edit self, request: Request) -> Reply {
     }
   }
 
-  // Whatever is folded, only unwatching a name stops it from being watched.
+  // Whatever is folded, only unwatching or restating a name stops it from being watched.
   claim every name: Text {
     if (old @watches).covers(name) {
-      @watches.covers(name) or (request is :unwatch(scope) and scope.matches(name))
+      @watches.covers(name)
+        or (request is :unwatch(scope) and scope.matches(name))
+        or (request is :restate(prefix) and name.starts_with(prefix))
     }
   }
 
   claim match request {
     :watch(name) => @has_watched(old self, name, result.folded)
     :unwatch(scope) => result.folded is none and @watches.is_without(old @watches, scope)
-    :changed(_) | :skip_own(_) | :list_folds(_) | :ping =>
+    :restate(prefix) =>
+      result.folded is none and @watches.is_without(old @watches, Scope.prefix(prefix))
+    :changed(_) | :skip_own(_) | :restate_end | :list_folds(_) | :ping =>
       result.folded is none and @watches == old @watches
   }
 
@@ -99,12 +133,23 @@ pub fn Client.answer(edit self, request: Request) -> Reply {
       @watches.insert(Scope.name(name))
       folded = @watches.fold_if_over(@limits.watches)
       @held = proof_only(@held + [name])
+      @restated = proof_only(@restated + [name])
     }
     :unwatch(scope) => {
       @watches.remove_within(scope)
       @held = proof_only(@held.filter(name => not scope.matches(name)))
     }
     :skip_own(is_on) => @skips_own = is_on
+    :restate(prefix) => {
+      scope = Scope.prefix(prefix)
+      @watches.remove_within(scope)
+      @restatement = scope
+      @restated = proof_only([])
+    }
+    :restate_end => {
+      @held = proof_only(@held.filter(name => not @has_to_restate(name)))
+      @restatement = none
+    }
     :list_folds(cursor) => listed_folds = @watches.prefixes_after(cursor, max_listed_folds)
     :changed(_) | :ping => {}
   }
@@ -112,9 +157,11 @@ pub fn Client.answer(edit self, request: Request) -> Reply {
   Reply { notices, folded, listed_folds, watch_count: @watches.scopes.size }
 }
 
-// True if the change is to a name that the client watches, and isn't one that it skips.
+// True if the change is to a name that the client watches or is restating, and isn't one it skips.
 pub spec fn Client.is_owed_notice(self, change: Scope, is_own: Bool) -> Bool {
-  not (is_own and @skips_own) and any name: Text { change.matches(name) and @watches.covers(name) }
+  not (is_own and @skips_own) and any name: Text {
+    change.matches(name) and (@watches.covers(name) or @is_restating(name))
+  }
 }
 
 // True if `notices` report the change and all that was waiting. They report nothing else, unless
@@ -139,10 +186,12 @@ pub spec fn Client.has_heard(self, before: Client, change: Scope, is_own: Bool) 
     and @skips_own == before.skips_own
 }
 
-// Adds a notice if the change touches a watch, and returns whether it did.
+// Adds a notice if the change touches a watch or the restatement, and returns whether it did.
 pub fn Client.hear(edit self, change: Scope, is_own: Bool) -> Bool {
   spec is_skipped = is_own and old @skips_own
-  claim result == (not is_skipped and any watch in old @watches.scopes { watch.overlaps(change) })
+  spec touches_watch = any watch in old @watches.scopes { watch.overlaps(change) }
+  spec touches_restatement = old @restatement is some(open) and open.overlaps(change)
+  claim result == (not is_skipped and (touches_watch or touches_restatement))
   claim result == (old self).is_owed_notice(change, is_own)
   claim result or identical(self, old self)
   claim @has_heard(old self, change, is_own)
@@ -167,7 +216,8 @@ pub fn Client.hear(edit self, change: Scope, is_own: Bool) -> Bool {
 
   // A skipped change mustn't use up the watch, since the writer keeps its copy.
   if is_own and @skips_own { return false }
-  if not @watches.overlaps(change) { return false }
+  is_being_restated = @restatement is some(scope) and scope.overlaps(change)
+  if not is_being_restated and not @watches.overlaps(change) { return false }
 
   // A folded watch that's wider than the change stays, for the other names that it stands for.
   @watches.remove_within(change)

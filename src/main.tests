@@ -420,8 +420,16 @@ test "a change at the writers' address reaches folded watches, and apps that ski
 test "any other request at the writers' address closes the connection, and does nothing" {
   with_writers(["writer"], () => {
     expect send("app", "watch a\n") == "ok 1\n"
-    line =
-      each("watch a", "unwatch a", "unwatch-prefix", "skip-own on", "skip-own off", "list-folds")
+    line = each(
+      "watch a",
+      "unwatch a",
+      "unwatch-prefix",
+      "skip-own on",
+      "skip-own off",
+      "restate user:",
+      "restate-end",
+      "list-folds",
+    )
     reply = write_bytes("writer", "ping\n{line}\nchanged a\n", 1s)
     expect reply.bytes() == "ok 0\nbye bad-request\n"
     expect reply.is_closed()
@@ -526,5 +534,90 @@ test "a fold of everything is listed with its space, even after an empty prefix"
     expect send("app", "watch a\nwatch b\n") == "ok 1\nfolded \nok 1\n"
     expect send("app", each("list-folds\n", "list-folds \n")) == "has-fold \nok 1\n"
     expect send("app", "list-folds a\n") == "ok 1\n"
+  })
+}
+
+// Announces changes at the writers' address.
+fn announce(requests: [Text]) {
+  for request in requests { expect send("writer", "{request}\n") == "ok 0\n" }
+}
+
+fn narrow_a_fold() {
+  expect send("app", "watch user:10\nwatch user:11\nwatch user:25\n") == "ok 1\nok 2\nok 3\n"
+  expect send("app", "watch cart:7\n") == "folded user:1\nok 3\n"
+  expect send("app", "list-folds\n") == "has-fold user:1\nok 3\n"
+  expect send("app", "restate user:1\nwatch user:10\nrestate-end\n") == "ok 2\nok 3\nok 3\n"
+  expect send("app", "list-folds\n") == "ok 3\n"
+  announce(["changed user:11"])
+  expect send("app", "ping\n") == "ok 3\n"
+}
+
+fn hear_each_change_once_while_restating() {
+  expect send("app", "restate user:\n") == "ok 1\n"
+  announce(["changed user:25", "changed item:1", "changed user:99"])
+  expect receive("app") == "stale user:25\nstale user:99\n"
+  expect send("app", "watch user:10\nwatch user:30\n") == "ok 2\nok 3\n"
+  announce(["changed user:30"])
+  expect receive("app") == "stale user:30\n"
+  expect send("app", "restate-end\n") == "ok 2\n"
+  announce(["changed user:30", "changed user:25"])
+  expect send("app", "ping\n") == "ok 2\n"
+}
+
+fn keep_restating_through_changes_and_unwatches() {
+  expect send("app", "skip-own on\nrestate user:\nchanged user:10\n") == "ok 2\nok 1\nok 1\n"
+  expect send("other", "changed user:10\n") == "ok 0\n"
+  expect receive("app") == "stale user:10\n"
+  announce(["changed-prefix u"])
+  expect receive("app") == "stale-prefix u\n"
+  expect send("app", "unwatch-prefix\n") == "ok 0\n"
+  announce(["changed user:5"])
+  expect receive("app") == "stale user:5\n"
+  expect send("app", "restate-end\n") == "ok 0\n"
+}
+
+fn start_a_restatement_over() {
+  expect send("app", "watch cart:1\nrestate user:\n") == "ok 1\nok 1\n"
+  expect send("app", "watch user:10\nwatch user:11\n") == "ok 2\nok 3\n"
+  expect send("app", "watch user:20\n") == "folded user:1\nok 3\n"
+  expect send("app", "restate user:\nrestate\n") == "ok 1\nok 0\n"
+  announce(["changed cart:1"])
+  expect receive("app") == "stale cart:1\n"
+  expect send("app", "restate-end\n") == "ok 0\n"
+}
+
+fn restate_under_a_wider_fold() {
+  expect send("app", "watch a1\nwatch a2\nwatch b\n") == "ok 1\nok 2\nok 3\n"
+  expect send("app", "watch c\n") == "folded a\nok 3\n"
+  expect send("app", "restate a1\nrestate-end\n") == "ok 3\nok 3\n"
+  announce(["changed a1"])
+  expect receive("app") == "stale a1\n"
+  expect send("app", "list-folds\n") == "has-fold a\nok 3\n"
+  expect send("app", "list-folds a\n") == "ok 3\n"
+}
+
+test "an app restates its watches several times on one connection, and misses no change" {
+  with_writers(["writer"], () => {
+    narrow_a_fold()
+    hear_each_change_once_while_restating()
+    keep_restating_through_changes_and_unwatches()
+    start_a_restatement_over()
+    restate_under_a_wider_fold()
+  })
+}
+
+test "a restate or a restate-end that's out of turn or malformed closes the connection" {
+  with_server(() => {
+    (earlier, line) = each(
+      ("", "restate-end"),
+      ("restate user:\nrestate-end\n", "restate-end"),
+      ("restate user:\n", "restate cart:"),
+      ("restate user:\n", "restate user:1"),
+      ("restate user:\n", "restate-end user:"),
+      ("", "restate a b"),
+    )
+    reply = write_bytes("app", "{earlier}{line}\nping\n", 1s)
+    expect reply.bytes() == "ok 0\n".repeat(earlier.count("\n")) + "bye bad-request\n"
+    expect reply.is_closed()
   })
 }

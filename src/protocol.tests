@@ -9,6 +9,9 @@ test "each request is parsed" {
   expect parse_request(each("changed-prefix", "changed-prefix ")) == :changed(Scope.prefix(""))
   expect parse_request("skip-own on") == :skip_own(true)
   expect parse_request("skip-own off") == :skip_own(false)
+  expect parse_request("restate a") == :restate("a")
+  expect parse_request(each("restate", "restate ")) == :restate("")
+  expect parse_request("restate-end") == :restate_end
   expect parse_request("list-folds a") == :list_folds("a")
   expect parse_request(each("list-folds", "list-folds ")) == :list_folds("")
   expect parse_request("ping") == :ping
@@ -18,6 +21,7 @@ test "a line with a missing, extra or unknown word is refused" {
   line = each("", "watch", "watch ", "watch a b", "watch  a", "changed", "ping a", "WATCH a")
   expect parse_request(line) is none
   expect parse_request(each("unwatch", "skip-own", "skip-own yes", "list-folds a b")) is none
+  expect parse_request(each("restate a b", "restate-end a")) is none
 }
 
 test "a name can't hold anything that a client might take for the end of a line" {

@@ -17,7 +17,7 @@ spec fn has_sent_all() -> Bool {
   }
 
   has_sent_notices
-    and after Hub.handle(_, _) returned reply {
+    and after Hub.handle(_, _) returned some(reply) {
       listener.Connection.send(_, protocol.format_reply(reply)) returned _
     }
 }
@@ -57,7 +57,8 @@ pub fn handle_connection(edit connection: listener.Connection) {
     // A bad line closes the connection, since the client may be speaking some other protocol.
     request = protocol.parse_request(line) else return connection.send("bye bad-request\n")
     connection.idle_timeout = forever  // From now on it may only listen.
-    connection.send(protocol.format_reply(Hub.handle(member.id, request)))
+    reply = Hub.handle(member.id, request) else return connection.send("bye bad-request\n")
+    connection.send(protocol.format_reply(reply))
   }
 }
 
@@ -88,8 +89,8 @@ pub fn handle_writer(edit connection: listener.Connection) {
     match protocol.parse_request(connection.read_line(max_line_size)) {
       some(:changed(change)) => Hub.publish(change)
       some(:ping) => {}
-      some(:watch(_) | :unwatch(_) | :skip_own(_) | :list_folds(_)) | none =>
-        return connection.send("bye bad-request\n")
+      some(:watch(_) | :unwatch(_) | :skip_own(_) | :restate(_) | :restate_end | :list_folds(_))
+        | none => return connection.send("bye bad-request\n")
     }
 
     connection.idle_timeout = forever
