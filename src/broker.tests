@@ -152,3 +152,29 @@ test "three clients are sent exactly what the model says" (seed: sim.Seed) {
     }
   }
 }
+
+// The request that an app which never restates would send in place of this one.
+fn without_restating(request: Request) -> Request {
+  match request {
+    :restate(prefix) => :unwatch(Scope.prefix(prefix))
+    :restate_end => :ping
+    else => request
+  }
+}
+
+test "restating leaves just the watches that unwatch-prefix would" (seed: sim.Seed) {
+  var rng = random.new(seed)
+  limits = Limits { watches: 1 + rng.below(6) }
+  var restating = Broker(limits), unwatching = Broker(limits)
+  ids = List.filled_by(2, _ => restating.join())
+  expect List.filled_by(2, _ => unwatching.join()) == ids
+
+  for _ in 0..500 {
+    id = ids[rng.below(2)]
+    (verb, text) = random_request(edit rng)
+    request = protocol.parse_request("{verb} {text}") else panic("the request is valid")
+    if restating.handle(id, request) is none { continue }
+    _ = unwatching.handle(id, without_restating(request))
+    expect ids.all(other => restating.clients[other].watches == unwatching.clients[other].watches)
+  }
+}

@@ -27,3 +27,11 @@ test "by default, 1,000 notices may wait before any are folded" {
   expect notices.count(notice => notice.is_prefix) == count - 1000
   expect notices.size == if count == 1000 { 1000 } else { 992 }
 }
+
+test "waiting notices go out before the answer to restate, restate-end and list-folds" {
+  var client = Client(Limits { watches: 9 })
+  _ = client.answer(:restate("a"))
+  expect client.hear(scope_of("ab"), is_own: false)
+  request = each(Request.restate("a"), Request.restate_end, Request.list_folds(""))
+  expect client.answer(request) == Reply { notices: [scope_of("ab")], watch_count: 0 }
+}

@@ -621,3 +621,78 @@ test "a restate or a restate-end that's out of turn or malformed closes the conn
     expect reply.is_closed()
   })
 }
+
+fn send_after(delay: Duration, connection: Str, line: Str) -> Text {
+  wait(delay)
+  send(connection, "{line}\n")
+}
+
+test "a change that races with a restatement of a held name is heard exactly once" {
+  at_each_address(["writer"], () => {
+    exceed_allowance("app")
+    delay = 1s * each(1..=3)  // The change comes at the same moment as one of the three requests.
+    (replies, _) = simulate(
+      only: [],
+      () => tasks.all(
+        () => ["restate user:1", "watch user:10", "restate-end"].map(
+          line => send_after(1s, "app", line)
+        ),
+        () => send_after(delay, "writer", "changed user:10"),
+      ),
+    )
+
+    // The new watch is used up only by a change that came after it.
+    outcomes: List<Text> = [
+      "stale user:10\nok 2\nok 3\nok 3\nok 3\n",
+      "ok 2\nstale user:10\nok 3\nok 3\nok 3\n",
+      "ok 2\nok 3\nstale user:10\nok 2\nok 2\n",
+      "ok 2\nok 3\nok 3\nstale user:10\nok 2\n",
+    ]
+
+    expect outcomes.has(replies.join("") + send("app", "ping\n"))
+  })
+}
+
+test "a restatement has no time limit, affects no other client, and ends with its connection" {
+  with_server(() => {
+    expect send("other", "watch user:1\n") == "ok 1\n"
+    expect send("app", "restate user:\n") == "ok 0\n"
+    expect send("other", "restate cart:\nrestate-end\n") == "ok 1\nok 1\n"
+    wait(day * 400)
+    announce(["changed user:2"])
+    expect receive("app") == "stale user:2\n"
+
+    close("app")
+    expect send("app", "ping\n") == "ok 0\n"
+    announce(["changed user:1"])
+    expect receive("other") == "stale user:1\n"
+    expect send("app", "restate-end\n") == "bye bad-request\n"
+  })
+}
+
+test "a client that stops reading while it restates misses nothing, under the prefix or outside" {
+  with_server(() => {
+    expect send("app", "watch cart:1\nrestate user:\n") == "ok 1\nok 1\n"
+    var names = List.filled_by(1500, i => "user:{i.zero_pad(4)}" + "x".repeat(300))
+    names.insert(750, "cart:1")
+    for batch in names.chunks(100) {
+      replies = send("writer", batch.map(name => "changed {name}\n").join(""))
+      expect replies == "ok 0\n".repeat(batch.size)
+    }
+
+    heard = send("app", "restate-end\n")
+    exact = Set.of(heard.lines().filter_map(line => Text(try line.strip_prefix("stale "))))
+    prefixes = heard.lines().filter_map(line => Text(try line.strip_prefix("stale-prefix ")))
+    expect not prefixes.is_empty() and heard.ends_with("\nok 0\n")
+    expect names.all(name => exact.has(name) or prefixes.any(prefix => name.starts_with(prefix)))
+  })
+}
+
+test "the longest prefix can be restated, and listed after, even with CR LF" {
+  with_server(() => {
+    name = "é".repeat(512)
+    expect send("app", "restate {name}\r\nlist-folds {name}\r\n") == "ok 0\nok 0\n"
+    announce(["changed {name}"])
+    expect send("app", "restate {name}x\n") == "stale {name}\nbye bad-request\n"
+  })
+}
