@@ -233,17 +233,63 @@ fn check_fold_time(port: net.Port) {
   }
 }
 
-// One client uses all of its allowance, on the longest names.
-fn check_whole_allowance(port: net.Port, watch_count: Int) {
-  var app = Peer(port)
+// Watches that many of the longest names in batches, and returns how long the median batch took.
+fn watch_long_names(edit app: Peer, watch_count: Int) -> Duration {
+  var times = List<Duration>()
   for start in 0..watch_count by 100 {
     end = min(start + 100, watch_count)
+    started = Clock.monotonic()
     for i in start..end { app.connection.send("watch {long_name(i, "a")}\n") }
     for i in start..end { app.expect_line("ok {i + 1}") }
+    times.push(Clock.monotonic() - started)
+  }
+
+  times.sort()
+  times[times.size / 2]
+}
+
+// One client uses all of its allowance, on the longest names, and restates it at about that cost.
+fn check_whole_allowance(port: net.Port, watch_count: Int) {
+  var app = Peer(port)
+  watching = watch_long_names(edit app, watch_count)
+  app.exchange("restate", "ok 0")
+  restating = watch_long_names(edit app, watch_count)
+  app.exchange("restate-end", "ok {watch_count}")
+
+  // A small allowance has too few batches to time on a busy machine.
+  if watch_count == max_allowance and restating > watching * 5 {
+    Log.line("a batch took {watching} to watch, and {restating} to restate")
+    panic("restating is too slow")
   }
 
   app.exchange("changed-prefix x", "stale-prefix x")
   app.expect_line("ok 0")
+}
+
+// A client's whole allowance is folds, of the longest size. It lists them while it restates the
+// longest prefix.
+fn check_longest_listing(port: net.Port, watch_count: Int) {
+  var app = Peer(port)
+  prefixes = List.filled_by(watch_count, i => "{i.zero_pad(5)}".pad_end(max_name_size - 1, 'x'))
+  for i, prefix in prefixes { app.exchange("watch {prefix}a", "ok {i + 1}") }
+  for prefix in prefixes {
+    app.exchange("watch {prefix}b", "folded {prefix}")
+    app.expect_line("ok {watch_count}")
+  }
+
+  app.exchange("restate {long_name(0, "a")}", "ok {watch_count}")
+  var cursor = ""
+  for page in prefixes.chunks(100) {
+    app.connection.send("list-folds {cursor}\n")
+    for prefix in page {
+      app.expect_line("has-fold {prefix}")
+      cursor = prefix
+    }
+
+    app.expect_line("ok {watch_count}")
+  }
+
+  app.exchange("list-folds {cursor}", "ok {watch_count}")
 }
 
 fn command(port: net.Port, flags: [Text]) -> exec.Command {
@@ -331,6 +377,10 @@ fn main() {
   check_refused(port, largest, memory("260M"))
   with_server(port, ["--allowance", "2193"], [memory("16M")], () => {
     check_whole_allowance(port, 2193)
+  })
+
+  with_server(port, ["--allowance", "2193"], [memory("16M")], () => {
+    check_longest_listing(port, 2193)
   })
 
   check_refused(port, ["--allowance", "2194"], memory("16M"))
