@@ -630,7 +630,7 @@ fn send_after(delay: Duration, connection: Str, line: Str) -> Text {
 test "a change that races with a restatement of a held name is heard exactly once" {
   at_each_address(["writer"], () => {
     exceed_allowance("app")
-    delay = 1s * each(1..=3)  // The change comes at the same moment as one of the three requests.
+    delay = 1s * each(1..=4)  // The change comes along with one of the requests, or after them all.
     (replies, _) = simulate(
       only: [],
       () => tasks.all(
