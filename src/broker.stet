@@ -38,7 +38,7 @@ pub fn Broker.join(edit self) -> Int {
   claim not (old @clients).has(result) and @clients.has(result)
   claim old @next_id <= result and @keeps_others(old self, result)
   claim @clients[result].watches.scopes.is_empty() and @clients[result].notices.scopes.is_empty()
-  claim not @clients[result].skips_own
+  claim not @clients[result].skips_own and @clients[result].restatement is none
 
   id = @next_id
   @next_id += 1
@@ -87,6 +87,30 @@ pub fn Broker.handle(edit self, sender: Int, request: Request) -> Reply? {
 
   claim if request is :unwatch(scope) { @clients[sender].watches.is_without(before.watches, scope) }
 
+  // `restate` ends the watches that `unwatch-prefix` would. Nothing else opens or alters a
+  // restatement, and only `restate-end` closes one.
+  claim if request is :restate(prefix) and result is not none {
+    @clients[sender].watches.is_without(before.watches, Scope.prefix(prefix))
+  }
+
+  claim result is none or @clients[sender].has_restated(before, request)
+
+  // The harm: a name that was being restated is never dropped, except by `restate-end`. That leaves
+  // a watch on each held name that was watched again or lies outside, unless its notice is sent.
+  claim every name: Text {
+    if before.is_restating(name) {
+      @clients[sender].is_restating(name) or request is :restate_end
+    }
+  }
+
+  claim if request is :restate_end and result is some(reply) {
+    every name: Text {
+      if before.held.has(name) and (before.restated.has(name) or not before.is_restating(name)) {
+        @clients[sender].watches.covers(name) or any_matches(reply.notices, name)
+      }
+    }
+  }
+
   // The sender goes on holding each name until it gives it up, or is sent a notice for it.
   claim if result is some(reply) {
     every name: Text {
@@ -109,13 +133,14 @@ pub fn Broker.handle(edit self, sender: Int, request: Request) -> Reply? {
     }
   }
 
-  // Nobody's request adds or disconnects a client, or alters what another holds or skips.
+  // Nobody's request adds or disconnects a client, or alters what another holds, skips or restates.
   claim every id: Int { @clients.has(id) == (old @clients).has(id) }
   claim every id, client in old @clients {
     id == sender
       or (@clients.get(id) is some(after)
         and after.held == client.held
-        and after.skips_own == client.skips_own)
+        and after.skips_own == client.skips_own
+        and after.keeps_restatement(client))
   }
 
   // Everyone else who holds a changed name has a notice waiting, even if they skip their own.
@@ -129,8 +154,8 @@ pub fn Broker.handle(edit self, sender: Int, request: Request) -> Reply? {
     }
   }
 
-  // A change reaches all who watch it, including a writer that doesn't skip. The watches that it
-  // covers are used up, so one on a single name fires once, and the rest stay.
+  // A change reaches all who watch or restate it, including a writer that doesn't skip. The watches
+  // that it covers are used up, so one on a single name fires once, and the rest stay.
   claim if request is :changed(change) and result is some(reply) {
     every id, client in old @clients {
       after = @clients[id]
@@ -201,7 +226,7 @@ pub fn Broker.take_notices(edit self, id: Int) -> List<Scope> {
   spec before = (old @clients)[id]
   claim result == before.notices.scopes and @clients[id].notices.scopes.is_empty()
   claim @clients[id].watches == before.watches and @clients[id].skips_own == before.skips_own
-  claim @keeps_others(old self, id)
+  claim @clients[id].keeps_restatement(before) and @keeps_others(old self, id)
 
   // A name only stops being held if its notice is among those to be sent.
   claim every name: Text {

@@ -55,6 +55,21 @@ pub spec fn Client.has_to_restate(self, name: Text) -> Bool {
   @is_restating(name) and not @restated.has(name)
 }
 
+// True if the restatement is just where it was `before`.
+pub spec fn Client.keeps_restatement(self, before: Client) -> Bool {
+  @restatement == before.restatement and @restated == before.restated
+}
+
+// All that an answered request does to the restatement of a client, which was `before`.
+pub spec fn Client.has_restated(self, before: Client, request: Request) -> Bool {
+  match request {
+    :restate(prefix) => @restatement == Scope.prefix(prefix) and @restated.is_empty()
+    :restate_end => @restatement is none
+    :watch(name) => @restatement == before.restatement and @restated == before.restated + [name]
+    :unwatch(_) | :changed(_) | :skip_own(_) | :list_folds(_) | :ping => @keeps_restatement(before)
+  }
+}
+
 // What it means to hold a name, once a request has had its reply. A notice in the reply comes
 // before the answer, so it doesn't end a watch that the request makes.
 pub spec fn Client.holds_after(self, request: Request, reply: Reply, name: Text) -> Bool {
@@ -100,6 +115,7 @@ pub fn Client.answer(edit self, request: Request) -> Reply {
   }
 
   claim @skips_own == if request is :skip_own(is_on) { is_on } else { old @skips_own }
+  claim @has_restated(old self, request)
 
   // Watches are widened only when there's no room for another.
   claim if old @watches.scopes.size < @limits.watches {
@@ -184,6 +200,7 @@ pub spec fn Client.has_heard(self, before: Client, change: Scope, is_own: Bool) 
     and @watches.is_without(before.watches, change)
     and @held == before.held
     and @skips_own == before.skips_own
+    and @keeps_restatement(before)
 }
 
 // Adds a notice if the change touches a watch or the restatement, and returns whether it did.
