@@ -87,6 +87,15 @@ pub fn Broker.handle(edit self, sender: Int, request: Request) -> Reply? {
 
   claim if request is :unwatch(scope) { @clients[sender].watches.is_without(before.watches, scope) }
 
+  // Only `list-folds` lists any, and it gives the first 100 after its cursor.
+  claim if result is some(reply) {
+    if request is :list_folds(cursor) {
+      before.watches.has_page(reply.listed_folds, cursor, limit: 100)
+    } else {
+      reply.listed_folds.is_empty()
+    }
+  }
+
   // `restate` ends the watches that `unwatch-prefix` would. Nothing else opens or alters a
   // restatement, and only `restate-end` closes one.
   claim if request is :restate(prefix) and result is not none {

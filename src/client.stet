@@ -142,6 +142,12 @@ pub fn Client.answer(edit self, request: Request) -> Reply {
       result.folded is none and @watches == old @watches
   }
 
+  claim if request is :list_folds(cursor) {
+    @watches.has_page(result.listed_folds, cursor, limit: 100)
+  } else {
+    result.listed_folds.is_empty()
+  }
+
   notices = @take_notices()
   var folded: Text? = none, listed_folds = List<Text>()
   match request {

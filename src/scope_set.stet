@@ -45,6 +45,30 @@ pub spec fn is_narrowest_fold(scopes: [Scope], prefix: Text) -> Bool {
   }
 }
 
+spec fn ScopeSet.has_prefix_after(self, prefix: Text, cursor: Str) -> Bool {
+  @scopes.has(Scope.prefix(prefix)) and (cursor == "" or prefix > cursor)
+}
+
+// True if `page` is the set's prefixes after `cursor`, in order. It leaves one out only if it's
+// full of earlier ones.
+pub spec fn ScopeSet.has_page(self, page: [Text], cursor: Str, limit: Int) -> Bool {
+  opaque
+  is_ordered = every j in 0..page.size {
+    every i in 0..j { page[i] < page[j] }
+  }
+
+  is_complete = every prefix: Text {
+    if @has_prefix_after(prefix, cursor) and not page.has(prefix) {
+      page.size == limit and every listed in page { listed < prefix }
+    }
+  }
+
+  page.size <= limit
+    and is_ordered
+    and is_complete
+    and every listed in page { @has_prefix_after(listed, cursor) }
+}
+
 pub fn ScopeSet.new() -> ScopeSet { ScopeSet {} }
 
 // True if `scope` matches some name in the set.
@@ -59,6 +83,8 @@ pub fn ScopeSet.overlaps(self, scope: Scope) -> Bool {
 // The first `limit` prefixes in the set that come after `cursor`. An empty cursor skips none, not
 // even the empty prefix.
 pub fn ScopeSet.prefixes_after(self, cursor: Str, limit: Size) -> List<Text> {
+  claim @has_page(result, cursor, limit)
+
   start = if cursor == "" { 0 } else { @scopes.partition_point(member => member.text <= cursor) }
   var prefixes = List<Text>()
   for member in @scopes[start..] {
