@@ -1,14 +1,17 @@
 # Notes
 
 ## Open questions about the spec
-- Does "restating never costs me a notice for a name outside the prefix" mean that none is lost?
-  Rule 12 takes it so. It can't also mean that no notice covers such a name: a wider `stale-prefix`
-  is sent whole, and a restatement's notices and watches are folded with the client's others.
+- Should `watch NAME` make the broker forget a remembered name? The ticket for `skip-repeats` lists
+  no such way to forget one. But an app that watches a name again holds a new copy, and leaving out
+  its next change would break rule 1. So rule 16 forgets that one name, and no other.
+- Should my own skipped change to a remembered name make the broker forget it too? It doesn't, since
+  announcing a change doesn't watch the name, so I still hold no copy. Rule 3 is read that way.
 
 ## Rules that must always hold
 1. If I hold a name and someone else changes it, I'm told, however my watches were folded.
 2. Once my request is answered, I have no more watches than my allowance.
 3. If I skip my own changes, I still hear everyone else's, even to a name that I just changed.
+   Only the repeats that I asked to skip are left out.
 4. My watch on a single name fires once, and is then forgotten.
 5. My watches are widened only when I exceed my allowance, and then to the narrowest shared prefix.
 6. I'm not told of a change that touches neither my watches nor my open restatement.
@@ -21,9 +24,14 @@
 11. Once `restate-end` is answered, I'm told only of changes that touch my watches, which are just
     those that `unwatch-prefix` in place of `restate` would have left.
 12. Restating never takes me over my allowance, or makes me miss a notice for a name outside the
-    prefix.
+    prefix. Extra notices may still cover such names.
 13. My restatement affects no other client. Only my `restate-end`, or the end of my connection,
     closes it, and nothing narrows it.
+14. If I skip repeats and only listen, a burst of changes to one name under my fold brings me one
+    notice.
+15. Skipping repeats never changes my watches, or what another client is told.
+16. A notice is left out as a repeat only if I was sent `stale NAME` while skipping repeats, and
+    haven't watched that name since. A `stale-prefix` is never left out.
 
 ## Other rules
 - There's no sign-in. Anyone who can reach an address can cause needless notices, and can take every
@@ -41,6 +49,10 @@
 - A folded prefix never ends in the middle of a character.
 - Unwatching a name under a folded watch does nothing, since other names may need that watch.
 - Notices that wait together are sent in byte order, and those that repeat or overlap are merged.
+- A name is remembered for `skip-repeats` when its notice is sent, and not while it waits. So of
+  notices that wait together, the last 32 in byte order are remembered, and none that was merged or
+  folded into a `stale-prefix`.
+- Unwatching or restating a remembered name doesn't make the broker forget it.
 - A `stale-prefix` may be wider than the client's watches. One that was folded for a slow client
   may also cover names that didn't change, and their watches stay.
 - An empty prefix is sent with its space, as in `stale-prefix ` or `has-fold `. A request may leave
