@@ -4,6 +4,7 @@ import ./scope { Scope, any_matches }
 import ./scope_set { ScopeSet, is_narrowest_fold }
 
 const max_listed_folds = 100
+const max_remembered = 32
 
 // How many watches, or unsent notices, a client may have.
 pub type Allowance = Int where 1 <= it <= 100_000
@@ -19,12 +20,17 @@ pub data Limits {
 pub type Client {
   pub readonly limits: Limits,
   pub readonly skips_own: Bool = false,
+  pub readonly skips_repeats: Bool = false,
   pub readonly watches: ScopeSet = ScopeSet(),
   pub readonly notices: ScopeSet = ScopeSet(),  // These have yet to be sent.
 
   // The prefix under which the client is naming again what it holds. Until it has finished, it
   // hears every change there. This isn't among the watches, so nothing counts, folds or ends it.
   pub readonly restatement: Scope? = none,
+
+  // While it skips repeats, the latest names that it was sent `stale` for and hasn't watched since,
+  // oldest first. It has no copy of these to drop.
+  pub readonly remembered: List<Text> = [],
 
   // The names that the client may have copies of: it has watched them, and since then has neither
   // given them up nor been sent a notice. Only proofs use this, so it takes no memory.
@@ -66,7 +72,8 @@ pub spec fn Client.has_restated(self, before: Client, request: Request) -> Bool 
     :restate(prefix) => @restatement == Scope.prefix(prefix) and @restated.is_empty()
     :restate_end => @restatement is none
     :watch(name) => @restatement == before.restatement and @restated == before.restated + [name]
-    :unwatch(_) | :changed(_) | :skip_own(_) | :list_folds(_) | :ping => @keeps_restatement(before)
+    :unwatch(_) | :changed(_) | :skip_own(_) | :skip_repeats(_) | :list_folds(_) | :ping =>
+      @keeps_restatement(before)
   }
 }
 
@@ -101,7 +108,13 @@ pub fn Client.may_send(self, request: Request) -> Bool {
   match request {
     :restate(prefix) => @restatement is not some(open) or Scope.prefix(prefix).contains(open)
     :restate_end => @restatement is not none
-    :watch(_) | :unwatch(_) | :changed(_) | :skip_own(_) | :list_folds(_) | :ping => true
+    :watch(_)
+      | :unwatch(_)
+      | :changed(_)
+      | :skip_own(_)
+      | :skip_repeats(_)
+      | :list_folds(_)
+      | :ping => true
   }
 }
 
@@ -138,7 +151,7 @@ pub fn Client.answer(edit self, request: Request) -> Reply {
     :unwatch(scope) => result.folded is none and @watches.is_without(old @watches, scope)
     :restate(prefix) =>
       result.folded is none and @watches.is_without(old @watches, Scope.prefix(prefix))
-    :changed(_) | :skip_own(_) | :restate_end | :list_folds(_) | :ping =>
+    :changed(_) | :skip_own(_) | :skip_repeats(_) | :restate_end | :list_folds(_) | :ping =>
       result.folded is none and @watches == old @watches
   }
 
@@ -154,6 +167,9 @@ pub fn Client.answer(edit self, request: Request) -> Reply {
     :watch(name) => {
       @watches.insert(Scope.name(name))
       folded = @watches.fold_if_over(@limits.watches)
+
+      // The client is about to have a new copy, so the next notice for it is no repeat.
+      @remembered.retain(other => other != name)
       @held = proof_only(@held + [name])
       @restated = proof_only(@restated + [name])
     }
@@ -162,6 +178,10 @@ pub fn Client.answer(edit self, request: Request) -> Reply {
       @held = proof_only(@held.filter(name => not scope.matches(name)))
     }
     :skip_own(is_on) => @skips_own = is_on
+    :skip_repeats(is_on) => {
+      @skips_repeats = is_on
+      if not is_on { @remembered.clear() }
+    }
     :restate(prefix) => {
       scope = Scope.prefix(prefix)
       @watches.remove_within(scope)
@@ -241,6 +261,7 @@ pub fn Client.hear(edit self, change: Scope, is_own: Bool) -> Bool {
   if is_own and @skips_own { return false }
   is_being_restated = @restatement is some(scope) and scope.overlaps(change)
   if not is_being_restated and not @watches.overlaps(change) { return false }
+  if not change.is_prefix and @remembered.has(change.text) { return false }
 
   // A folded watch that's wider than the change stays, for the other names that it stands for.
   @watches.remove_within(change)
@@ -253,5 +274,16 @@ pub fn Client.take_notices(edit self) -> List<Scope> {
   claim result == old @notices.scopes and @notices.scopes.is_empty()
 
   @held = proof_only(@held.filter(name => not @notices.covers(name)))
-  replace(edit @notices, ScopeSet()).scopes
+  notices = replace(edit @notices, ScopeSet()).scopes
+  if @skips_repeats { remember(edit @remembered, notices) }
+  notices
+}
+
+// Adds the single names among `notices`, and makes room by forgetting the oldest.
+fn remember(edit names: List<Text>, notices: [Scope]) {
+  for notice in notices {
+    if notice.is_prefix { continue }
+    if names.size == max_remembered { _ = names.remove(0) }
+    names.push(notice.text)
+  }
 }

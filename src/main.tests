@@ -16,10 +16,17 @@ fn with_server(scenario: fn()) { with_allowance("3", scenario) }
 const writers_port = 7071
 
 // The same with a writers' address, which the connections in `writers` go to.
-fn with_writers(writers: [Text], scenario: fn()) {
+fn with_writers(writers: [Text], allowance: Text = "3", scenario: fn()) {
   scenarios.run(
     main,
-    settings: ["--listen", "127.0.0.1:8090", "--writers", "127.0.0.1:7071", "--allowance", "3"],
+    settings: [
+      "--listen",
+      "127.0.0.1:8090",
+      "--writers",
+      "127.0.0.1:7071",
+      "--allowance",
+      allowance,
+    ],
     () => {
       for writer in writers { connect_to(writer, writers_port) }
       scenario()
@@ -426,6 +433,8 @@ test "any other request at the writers' address closes the connection, and does 
       "unwatch-prefix",
       "skip-own on",
       "skip-own off",
+      "skip-repeats on",
+      "skip-repeats off",
       "restate user:",
       "restate-end",
       "list-folds",
@@ -694,5 +703,93 @@ test "the longest prefix can be restated, and listed after, even with CR LF" {
     expect send("app", "restate {name}\r\nlist-folds {name}\r\n") == "ok 0\nok 0\n"
     announce(["changed {name}"])
     expect send("app", "restate {name}x\n") == "stale {name}\nbye bad-request\n"
+  })
+}
+
+// Announces a change, of which "app" is told or not. "other" doesn't skip repeats, and is told of
+// all that's under its fold.
+fn expect_told(request: Str, is_told: Bool) {
+  announce([request])
+  notice = request.replace("changed", "stale") + "\n"
+  expect send("app", "ping\n") == if is_told { "{notice}ok 2\n" } else { "ok 2\n" }
+  expect send("other", "ping\n")
+    == if request.contains(" user:1") { "{notice}ok 2\n" } else { "ok 2\n" }
+}
+
+fn hear_a_busy_name_once() {
+  for app in ["app", "other"] {
+    expect send(app, "watch user:10\nwatch user:11\n") == "ok 1\nok 2\n"
+    expect send(app, "watch cart:7\n") == "folded user:1\nok 2\n"
+  }
+
+  expect send("app", "skip-repeats on\n") == "ok 2\n"
+  for is_told in [true, false, false] { expect_told("changed user:15", is_told) }
+}
+
+fn keep_a_name_through_other_requests_and_prefixes() {
+  expect send("app", "watch user:12\nskip-repeats on\n") == "ok 2\nok 2\n"
+  expect_told("changed user:15", is_told: false)
+  expect_told("changed user:16", is_told: true)
+
+  for _ in 0..2 { expect_told("changed-prefix user:15", is_told: true) }
+  expect_told("changed user:15", is_told: false)
+}
+
+fn turn_skipping_off_and_on() {
+  expect send("app", "skip-repeats off\n") == "ok 2\n"
+  for _ in 0..2 { expect_told("changed user:15", is_told: true) }
+  expect send("app", "skip-repeats on\n") == "ok 2\n"
+  for is_told in [true, false] { expect_told("changed user:15", is_told) }
+}
+
+fn forget_the_oldest_of_32_names() {
+  for number in 100..=131 { expect_told("changed user:{number}", is_told: true) }
+  expect_told("changed user:100", is_told: false)
+  expect_told("changed user:132", is_told: true)
+  expect_told("changed user:101", is_told: false)
+  expect_told("changed user:100", is_told: true)
+}
+
+fn skip_repeats_beside_own_changes_and_a_restatement() {
+  expect send("app", "skip-own on\nchanged user:17\n") == "ok 2\nok 2\n"
+  expect receive("other") == "stale user:17\n"
+  for is_told in [true, false] { expect_told("changed user:17", is_told) }
+
+  expect send("app", "restate item:\n") == "ok 2\n"
+  for is_told in [true, false] { expect_told("changed item:1", is_told) }
+  expect send("app", "restate-end\n") == "ok 2\n"
+}
+
+test "an app that skips repeats hears of a busy name once, and another app hears every change" {
+  with_writers(["writer"], allowance: "2", () => {
+    hear_a_busy_name_once()
+    keep_a_name_through_other_requests_and_prefixes()
+    turn_skipping_off_and_on()
+    forget_the_oldest_of_32_names()
+    skip_repeats_beside_own_changes_and_a_restatement()
+  })
+}
+
+test "an app that watches a remembered name again hears its next change" {
+  with_writers(["writer"], allowance: "2", () => {
+    hear_a_busy_name_once()
+    expect_told("changed user:16", is_told: true)
+    expect send("app", "watch user:15\n") == "ok 2\n"
+    for is_told in [true, false] { expect_told("changed user:15", is_told) }
+    expect_told("changed user:16", is_told: false)
+
+    // So does one whose watch is on just that name.
+    for _ in 0..2 {
+      announce(["changed cart:7"])
+      expect send("app", "ping\nwatch cart:7\n") == "stale cart:7\nok 1\nok 2\n"
+    }
+  })
+}
+
+test "skip-repeats with a missing or unknown argument closes the connection" {
+  with_server(() => {
+    reply = write_bytes("app", each("skip-repeats\n", "skip-repeats yes\n"), 1s)
+    expect reply.bytes() == "bye bad-request\n"
+    expect reply.is_closed()
   })
 }

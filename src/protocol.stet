@@ -9,6 +9,7 @@ pub type Request =
   | unwatch(Scope)
   | changed(Scope)
   | skip_own(Bool)
+  | skip_repeats(Bool)
   | restate(Text)
   | restate_end
   | list_folds(Text)  // those after this prefix, or from the first if it's empty
@@ -44,6 +45,7 @@ spec fn spells(line: [u8], request: Request) -> Bool {
     :changed(scope) if scope.is_prefix => has_words(line, "changed-prefix", scope.text)
     :changed(scope) => scope.text != "" and has_words(line, "changed", scope.text)
     :skip_own(is_on) => has_words(line, "skip-own", if is_on { "on" } else { "off" })
+    :skip_repeats(is_on) => has_words(line, "skip-repeats", if is_on { "on" } else { "off" })
     :restate(prefix) => has_words(line, "restate", prefix)
     :restate_end => has_words(line, "restate-end", "")
     :list_folds(cursor) => has_words(line, "list-folds", cursor)
@@ -76,6 +78,7 @@ pub fn parse_request(line: [u8]) -> Request? {
     "changed" if text != "" => :changed(Scope.name(text))
     "changed-prefix" => :changed(Scope.prefix(text))
     "skip-own" if text is "on" | "off" => :skip_own(text == "on")
+    "skip-repeats" if text is "on" | "off" => :skip_repeats(text == "on")
     "restate" => :restate(text)
     "restate-end" if text == "" => :restate_end
     "list-folds" => :list_folds(text)

@@ -9,6 +9,8 @@ test "each request is parsed" {
   expect parse_request(each("changed-prefix", "changed-prefix ")) == :changed(Scope.prefix(""))
   expect parse_request("skip-own on") == :skip_own(true)
   expect parse_request("skip-own off") == :skip_own(false)
+  expect parse_request("skip-repeats on") == :skip_repeats(true)
+  expect parse_request("skip-repeats off") == :skip_repeats(false)
   expect parse_request("restate a") == :restate("a")
   expect parse_request(each("restate", "restate ")) == :restate("")
   expect parse_request("restate-end") == :restate_end
@@ -22,6 +24,7 @@ test "a line with a missing, extra or unknown word is refused" {
   expect parse_request(line) is none
   expect parse_request(each("unwatch", "skip-own", "skip-own yes", "list-folds a b")) is none
   expect parse_request(each("restate a b", "restate-end a")) is none
+  expect parse_request(each("skip-repeats", "skip-repeats yes", "skip-repeats on off")) is none
 }
 
 test "a name can't hold anything that a client might take for the end of a line" {

@@ -89,7 +89,8 @@ pub fn handle_writer(edit connection: listener.Connection) {
     match protocol.parse_request(connection.read_line(max_line_size)) {
       some(:changed(change)) => Hub.publish(change)
       some(:ping) => {}
-      some(:watch(_) | :unwatch(_) | :skip_own(_) | :restate(_) | :restate_end | :list_folds(_))
+      some(:watch(_) | :unwatch(_) | :skip_own(_) | :skip_repeats(_))
+        | some(:restate(_) | :restate_end | :list_folds(_))
         | none => return connection.send("bye bad-request\n")
     }
 
