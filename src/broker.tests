@@ -29,6 +29,7 @@ type Model {
   watches: List<Text> = [],
   restatement: Text? = none,
   skips_own: Bool = false,
+  dropped: List<Text>? = none,  // newest first, and none unless it skips repeats
   output: Text = "",
 }
 
@@ -40,6 +41,7 @@ fn Model.refuses(self, verb: Str, text: Str) -> Bool {
 fn Model.forget(edit self, pattern: Str) { @watches.retain(watch => not includes(pattern, watch)) }
 
 fn Model.watch(edit self, name: Str) {
+  if edit @dropped is some(names) { names.retain(other => other != name) }
   if not @watches.any(watch => matches(watch, name)) { @watches.push(name) }
   if @watches.size <= @allowance { return }
 
@@ -55,6 +57,12 @@ fn Model.hear(edit self, change: Str) {
   heard = if @restatement is some(open) { @watches + [open] } else { @watches }
   if not changed.any(name => heard.any(pattern => matches(pattern, name))) { return }
   @forget(change)
+  if edit @dropped is some(names) and not change.ends_with("*") {
+    if names.has(change) { return }
+    names.insert(0, change)
+    names.truncate(32)
+  }
+
   @output.add(match change.strip_suffix("*") {
     some(prefix) => "stale-prefix {prefix}\n"
     none => "stale {change}\n"
@@ -80,6 +88,8 @@ fn run_model(edit models: [Model], sender: Int, verb: Str, text: Str) {
     "watch" => models[sender].watch(text)
     "unwatch" => models[sender].forget(pattern)
     "skip-own" => models[sender].skips_own = text == "on"
+    "skip-repeats" if text == "on" => models[sender].dropped = models[sender].dropped else []
+    "skip-repeats" => models[sender].dropped = none
     "restate" => {
       models[sender].forget("{text}*")
       models[sender].restatement = "{text}*"
@@ -103,7 +113,7 @@ fn random_request(edit rng: random.Rng) -> (Text, Text) {
   for _ in 0..=rng.below(3) { name.add(letters[rng.below(letters.size)]) }
 
   prefix = if rng.below(8) == 0 { "" } else { name[..] }
-  match rng.below(20) {
+  match rng.below(21) {
     0 => ("skip-own", if rng.below(3) == 0 { "off" } else { "on" })
     1 => ("unwatch", name)
     2 => ("unwatch-prefix", prefix)
@@ -112,7 +122,17 @@ fn random_request(edit rng: random.Rng) -> (Text, Text) {
     7 => ("list-folds", prefix)
     8 => ("restate", prefix)
     9 => ("restate-end", "")
+    10 => ("skip-repeats", if rng.below(3) == 0 { "off" } else { "on" })
     else => ("watch", name)
+  }
+}
+
+// Checks that each client is sent what its model says. The sender has had `reply` already.
+fn expect_output(edit broker: Broker, ids: [Int], edit models: [Model], sender: Int, reply: Str) {
+  for at, edit model in models {
+    pushed = protocol.format_notices(broker.take_notices(ids[at]))
+    expect model.output == if at == sender { reply + pushed } else { pushed }
+    model.output.clear()
   }
 }
 
@@ -145,11 +165,7 @@ test "three clients are sent exactly what the model says" (seed: sim.Seed) {
       reply = protocol.format_reply(broker.handle(ids[sender], request) else panic("it's refused"))
     }
 
-    for at, edit model in models {
-      pushed = protocol.format_notices(broker.take_notices(ids[at]))
-      expect model.output == if at == sender { reply + pushed } else { pushed }
-      model.output.clear()
-    }
+    expect_output(edit broker, ids, edit models, sender, reply)
   }
 }
 
@@ -176,5 +192,47 @@ test "restating leaves just the watches that unwatch-prefix would" (seed: sim.Se
     if restating.handle(id, request) is none { continue }
     _ = unwatching.handle(id, without_restating(request))
     expect ids.all(other => restating.clients[other].watches == unwatching.clients[other].watches)
+  }
+}
+
+// The client mostly listens, under a fold of everything, to more names than can be remembered.
+test "a client that skips repeats of many names is sent what the model says" (seed: sim.Seed) {
+  var rng = random.new(seed)
+  var broker = Broker(Limits { watches: 1 })
+  var models = [Model { allowance: 1 }]
+  ids = [broker.join()]
+  names = words_up_to(3).filter(name => name != "")
+  var requests: List<(Text, Text)> = [("watch", "a"), ("watch", "é"), ("skip-repeats", "on")]
+  for _ in 0..300 {
+    verb = if rng.below(20) == 0 { "watch" } else { "changed" }
+    requests.push((verb, names[rng.below(names.size)]))
+  }
+
+  for (verb, text) in requests {
+    request = protocol.parse_request("{verb} {text}") else panic("the request is valid")
+    run_model(edit models, 0, verb, text)
+    reply = protocol.format_reply(broker.handle(ids[0], request) else panic("it's refused"))
+    expect_output(edit broker, ids, edit models, 0, reply)
+  }
+}
+
+// The first client skips repeats in one broker and not in its twin. Both read late, so notices
+// wait, merge and fold.
+test "skipping repeats changes no watch, and nothing that another client is told" (seed: sim.Seed) {
+  var rng = random.new(seed)
+  limits = Limits { watches: 1 + rng.below(6), notices: 1 + rng.below(6) }
+  var skipping = Broker(limits), twin = Broker(limits)
+  ids = List.filled_by(2, _ => skipping.join())
+  expect List.filled_by(2, _ => twin.join()) == ids
+
+  for _ in 0..500 {
+    id = ids[rng.below(2)]
+    (verb, text) = random_request(edit rng)
+    request = protocol.parse_request("{verb} {text}") else panic("the request is valid")
+    reply = skipping.handle(id, request)
+    is_left_out = id == ids[0] and request is :skip_repeats(_)
+    twin_reply = twin.handle(id, if is_left_out { :ping } else { request })
+    expect id == ids[0] or reply == twin_reply
+    expect ids.all(other => skipping.clients[other].watches == twin.clients[other].watches)
   }
 }

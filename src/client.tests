@@ -35,3 +35,58 @@ test "waiting notices go out before the answer to restate, restate-end and list-
   request = each(Request.restate("a"), Request.restate_end, Request.list_folds(""))
   expect client.answer(request) == Reply { notices: [scope_of("ab")], watch_count: 0 }
 }
+
+// A client that has a fold of everything.
+fn listening_client(limits: Limits = Limits { watches: 1 }) -> Client {
+  var client = Client(limits)
+  for name in ["a", "b"] { _ = client.answer(:watch(name)) }
+
+  client
+}
+
+test "a notice before the answer to skip-repeats is remembered only if it was on, and stays on" {
+  var client = listening_client()
+  (was_on, is_on) = (each(false, true), each(false, true))
+  _ = client.answer(:skip_repeats(was_on))
+  expect client.hear(scope_of("a"), is_own: false)
+  expect show(client.answer(:skip_repeats(is_on)).notices) == "a"
+  expect client.hear(scope_of("a"), is_own: false) == not (was_on and is_on)
+}
+
+test "an old notice that comes before the answer to a new watch doesn't make the next a repeat" {
+  var client = listening_client()
+  _ = client.answer(:skip_repeats(true))
+  expect client.hear(scope_of("a"), is_own: false)
+  expect show(client.answer(:watch("a")).notices) == "a"
+  expect client.hear(scope_of("a"), is_own: false)
+}
+
+test "a name whose notice was merged or folded into a prefix isn't remembered" {
+  var client = listening_client(Limits { watches: 1, notices: 1 })
+  _ = client.answer(:skip_repeats(true))
+  for change in ["ab", each("a*", "ac")] { expect client.hear(scope_of(change), is_own: false) }
+
+  expect show(client.take_notices()) == "a*"
+  expect client.hear(scope_of(each("a", "ab")), is_own: false)
+}
+
+test "of notices that are sent together, the last 32 are remembered" {
+  var client = listening_client()
+  _ = client.answer(:skip_repeats(true))
+  for i in reverse 0..40 { expect client.hear(scope_of(i.zero_pad(2)), is_own: false) }
+
+  expect client.take_notices().size == 40
+  for i in 0..40 {
+    expect client.hear(scope_of(i.zero_pad(2)), is_own: false) == (i < 8)
+  }
+}
+
+test "a name stays remembered when it's unwatched, restated or changed by the client itself" {
+  var client = listening_client()
+  for request in [Request.skip_repeats(true), Request.skip_own(true)] { _ = client.answer(request) }
+
+  expect client.hear(scope_of("a"), is_own: false)
+  _ = client.answer(each(Request.unwatch(scope_of("a")), Request.restate("")))
+  expect not client.hear(scope_of("a"), is_own: true)
+  expect not client.hear(scope_of("a"), is_own: false)
+}

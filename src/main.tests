@@ -793,3 +793,38 @@ test "skip-repeats with a missing or unknown argument closes the connection" {
     expect reply.is_closed()
   })
 }
+
+test "writers that change a name at once bring one notice to an app that skips repeats" {
+  with_writers(["writer-0", "writer-1"], () => {
+    exceed_allowance("app")
+    expect send("app", "skip-repeats on\n") == "ok 3\n"
+    burst = "changed user:15\n".repeat(3)
+    replies = simulate(only: [], () => tasks.map_index(3, i => send("writer-{i}", burst)))
+    expect replies.all(reply => reply == "ok 0\n".repeat(3))
+    expect send("app", "ping\n") == "stale user:15\nok 3\n"
+  })
+}
+
+test "a new watch on a remembered name brings one notice, even if it races with a change" {
+  at_each_address(["writer"], () => {
+    exceed_allowance("app")
+    expect send("app", "skip-repeats on\nchanged user:15\n") == "ok 3\nstale user:15\nok 3\n"
+    (early, _) = simulate(
+      only: [],
+      () => tasks.all(
+        () => send("app", "watch user:15\n"),
+        () => send("writer", "changed user:15\n"),
+      ),
+    )
+    announce(["changed user:15"])
+    expect early + send("app", "ping\n") == "ok 3\nstale user:15\nok 3\n"
+  })
+}
+
+test "skipping repeats ends with its connection" {
+  with_server(() => {
+    expect send("app", "skip-repeats on\nrestate\nchanged a\n") == "ok 0\nok 0\nstale a\nok 0\n"
+    close("app")
+    expect send("app", "restate\nchanged a\nchanged a\n") == "ok 0\n" + "stale a\nok 0\n".repeat(2)
+  })
+}
