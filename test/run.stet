@@ -248,10 +248,25 @@ fn watch_long_names(edit app: Peer, watch_count: Int) -> Duration {
   times[times.size / 2]
 }
 
+// Leaves the app skipping repeats, with as many of the longest names as can be remembered.
+fn remember_long_names(edit app: Peer, watch_count: Int) {
+  app.exchange("skip-repeats on", "ok {watch_count}")
+  app.exchange("restate y", "ok {watch_count}")
+  names = List.filled_by(33, i => "{i}".pad_start(max_name_size, 'y'))
+  for name in names {
+    app.exchange("changed {name}", "stale {name}")
+    app.expect_line("ok {watch_count}")
+  }
+
+  for name in names[1..] { app.exchange("changed {name}", "ok {watch_count}") }
+  app.exchange("restate-end", "ok {watch_count}")
+}
+
 // One client uses all of its allowance, on the longest names, and restates it at about that cost.
 fn check_whole_allowance(port: net.Port, watch_count: Int) {
   var app = Peer(port)
   watching = watch_long_names(edit app, watch_count)
+  remember_long_names(edit app, watch_count)
   app.exchange("restate", "ok 0")
   restating = watch_long_names(edit app, watch_count)
   app.exchange("restate-end", "ok {watch_count}")
@@ -267,7 +282,7 @@ fn check_whole_allowance(port: net.Port, watch_count: Int) {
 }
 
 // A client's whole allowance is folds, of the longest size. It lists them while it restates the
-// longest prefix.
+// longest prefix, and the longest names are remembered.
 fn check_longest_listing(port: net.Port, watch_count: Int) {
   var app = Peer(port)
   prefixes = List.filled_by(watch_count, i => "{i.zero_pad(5)}".pad_end(max_name_size - 1, 'x'))
@@ -277,6 +292,7 @@ fn check_longest_listing(port: net.Port, watch_count: Int) {
     app.expect_line("ok {watch_count}")
   }
 
+  remember_long_names(edit app, watch_count)
   app.exchange("restate {long_name(0, "a")}", "ok {watch_count}")
   var cursor = ""
   for page in prefixes.chunks(100) {
