@@ -39,6 +39,7 @@ pub fn Broker.join(edit self) -> Int {
   claim old @next_id <= result and @keeps_others(old self, result)
   claim @clients[result].watches.scopes.is_empty() and @clients[result].notices.scopes.is_empty()
   claim not @clients[result].skips_own and @clients[result].restatement is none
+  claim not @clients[result].skips_repeats and @clients[result].remembered.is_empty()
 
   id = @next_id
   @next_id += 1
@@ -104,6 +105,12 @@ pub fn Broker.handle(edit self, sender: Int, request: Request) -> Reply? {
 
   claim result is none or @clients[sender].has_restated(before, request)
 
+  // The sender remembers the last 32 names that it was sent while skipping repeats. Only `off`, or
+  // a watch on that very name, makes it forget one sooner.
+  claim if result is some(reply) {
+    @clients[sender].has_remembered(before, request, reply.notices)
+  }
+
   // The harm: a name that was being restated is never dropped, except by `restate-end`. That leaves
   // a watch on each held name that was watched again or lies outside, unless its notice is sent.
   claim every name: Text {
@@ -149,7 +156,8 @@ pub fn Broker.handle(edit self, sender: Int, request: Request) -> Reply? {
       or (@clients.get(id) is some(after)
         and after.held == client.held
         and after.skips_own == client.skips_own
-        and after.keeps_restatement(client))
+        and after.keeps_restatement(client)
+        and after.keeps_repeats(client))
   }
 
   // Everyone else who holds a changed name has a notice waiting, even if they skip their own.
@@ -172,6 +180,13 @@ pub fn Broker.handle(edit self, sender: Int, request: Request) -> Reply? {
       if client.is_owed_notice(change, is_own: id == sender) {
         client.is_told(notices, change) and after.watches.is_without(client.watches, change)
       }
+    }
+  }
+
+  // A change ends the same watches whether or not it's a repeat.
+  claim if request is :changed(change) {
+    every id, client in old @clients {
+      (id == sender and before.skips_own) or @clients[id].watches.is_without(client.watches, change)
     }
   }
 
@@ -222,6 +237,9 @@ pub fn Broker.publish(edit self, change: Scope) {
     }
   }
 
+  // It ends the same watches whether or not it's a repeat.
+  claim every id, client in old @clients { @clients[id].watches.is_without(client.watches, change) }
+
   @announce(none, change)
 }
 
@@ -236,6 +254,8 @@ pub fn Broker.take_notices(edit self, id: Int) -> List<Scope> {
   claim result == before.notices.scopes and @clients[id].notices.scopes.is_empty()
   claim @clients[id].watches == before.watches and @clients[id].skips_own == before.skips_own
   claim @clients[id].keeps_restatement(before) and @keeps_others(old self, id)
+  claim @clients[id].skips_repeats == before.skips_repeats
+  claim @clients[id].remembered == before.remembered_after(result)
 
   // A name only stops being held if its notice is among those to be sent.
   claim every name: Text {
@@ -249,6 +269,10 @@ fn Broker.announce(edit self, writer: Int?, change: Scope) {
   claim every id: Int { @clients.has(id) == (old @clients).has(id) }
   claim every id, client in old @clients {
     @clients[id].has_heard(client, change, is_own: id == writer)
+  }
+
+  claim every id, client in old @clients {
+    (id == writer and client.skips_own) or @clients[id].watches.is_without(client.watches, change)
   }
 
   // These two follow from that one, and keep the proof of `handle` quick.

@@ -50,6 +50,16 @@ pub type Client {
     }
   }
 
+  claim @remembered.size <= 32 and (@skips_repeats or @remembered.is_empty())
+
+  // Leaving out a repeat does no harm, since there's no copy to drop and no watch to end.
+  claim every name in @remembered {
+    not @held.has(name) and not @watches.scopes.has(Scope.name(name))
+  }
+
+  // A name's own watch has fired by the time that its notice waits.
+  claim every notice in @notices.scopes { notice.is_prefix or not @watches.scopes.has(notice) }
+
 pub fn Client.new(limits: Limits) -> Client { Client { limits } }
 
 pub spec fn Client.is_restating(self, name: Str) -> Bool {
@@ -75,6 +85,40 @@ pub spec fn Client.has_restated(self, before: Client, request: Request) -> Bool 
     :unwatch(_) | :changed(_) | :skip_own(_) | :skip_repeats(_) | :list_folds(_) | :ping =>
       @keeps_restatement(before)
   }
+}
+
+// True if the client skips and remembers just what it did `before`.
+pub spec fn Client.keeps_repeats(self, before: Client) -> Bool {
+  @skips_repeats == before.skips_repeats and @remembered == before.remembered
+}
+
+spec fn single_names(notices: [Scope]) -> [Text] {
+  notices.filter(notice => not notice.is_prefix).map(notice => notice.text)
+}
+
+spec fn last_32(names: [Text]) -> [Text] { names[max(names.size - 32, 0)..] }
+
+// The names that are remembered once `notices` have been sent.
+pub spec fn Client.remembered_after(self, notices: [Scope]) -> [Text] {
+  if @skips_repeats { last_32(@remembered + single_names(notices)) } else { [] }
+}
+
+// All that an answered request does to the repeats that a client skips, which was `before`. The
+// reply's notices are sent before the request takes effect.
+pub spec fn Client.has_remembered(
+  self,
+  before: Client,
+  request: Request,
+  notices: [Scope],
+) -> Bool {
+  names = before.remembered_after(notices)
+  if request is :skip_repeats(is_on) {
+    return @skips_repeats == is_on and @remembered == if is_on { names } else { [] }
+  }
+
+  @skips_repeats == before.skips_repeats
+    and @remembered
+      == if request is :watch(name) { names.filter(other => other != name) } else { names }
 }
 
 // What it means to hold a name, once a request has had its reply. A notice in the reply comes
@@ -129,6 +173,7 @@ pub fn Client.answer(edit self, request: Request) -> Reply {
 
   claim @skips_own == if request is :skip_own(is_on) { is_on } else { old @skips_own }
   claim @has_restated(old self, request)
+  claim @has_remembered(old self, request, result.notices)
 
   // Watches are widened only when there's no room for another.
   claim if old @watches.scopes.size < @limits.watches {
@@ -199,9 +244,13 @@ pub fn Client.answer(edit self, request: Request) -> Reply {
   Reply { notices, folded, listed_folds, watch_count: @watches.scopes.size }
 }
 
+pub spec fn Client.is_repeat(self, change: Scope) -> Bool {
+  @skips_repeats and not change.is_prefix and @remembered.has(change.text)
+}
+
 // True if the change is to a name that the client watches or is restating, and isn't one it skips.
 pub spec fn Client.is_owed_notice(self, change: Scope, is_own: Bool) -> Bool {
-  not (is_own and @skips_own) and any name: Text {
+  not (is_own and @skips_own) and not @is_repeat(change) and any name: Text {
     change.matches(name) and (@watches.covers(name) or @is_restating(name))
   }
 }
@@ -227,14 +276,19 @@ pub spec fn Client.has_heard(self, before: Client, change: Scope, is_own: Bool) 
     and @held == before.held
     and @skips_own == before.skips_own
     and @keeps_restatement(before)
+    and @keeps_repeats(before)
 }
 
-// Adds a notice if the change touches a watch or the restatement, and returns whether it did.
+// Adds a notice if the change touches a watch or the restatement, and isn't one that the client
+// skips. Returns whether it did.
 pub fn Client.hear(edit self, change: Scope, is_own: Bool) -> Bool {
   spec is_skipped = is_own and old @skips_own
   spec touches_watch = any watch in old @watches.scopes { watch.overlaps(change) }
   spec touches_restatement = old @restatement is some(open) and open.overlaps(change)
-  claim result == (not is_skipped and (touches_watch or touches_restatement))
+  claim result
+    == (not is_skipped
+      and not (old self).is_repeat(change)
+      and (touches_watch or touches_restatement))
   claim result == (old self).is_owed_notice(change, is_own)
   claim result or identical(self, old self)
   claim @has_heard(old self, change, is_own)
@@ -251,6 +305,9 @@ pub fn Client.hear(edit self, change: Scope, is_own: Bool) -> Bool {
   claim every name: Text {
     if (old @watches).covers(name) { @watches.covers(name) or change.matches(name) }
   }
+
+  // A repeat ends the same watches as any other change.
+  claim is_skipped or @watches.is_without(old @watches, change)
 
   // A watch on a single name fires once.
   claim if not is_skipped {
@@ -272,6 +329,7 @@ pub fn Client.hear(edit self, change: Scope, is_own: Bool) -> Bool {
 
 pub fn Client.take_notices(edit self) -> List<Scope> {
   claim result == old @notices.scopes and @notices.scopes.is_empty()
+  claim @remembered == (old self).remembered_after(result)
 
   @held = proof_only(@held.filter(name => not @notices.covers(name)))
   notices = replace(edit @notices, ScopeSet()).scopes
@@ -281,7 +339,13 @@ pub fn Client.take_notices(edit self) -> List<Scope> {
 
 // Adds the single names among `notices`, and makes room by forgetting the oldest.
 fn remember(edit names: List<Text>, notices: [Scope]) {
-  for notice in notices {
+  proved require names.size <= 32
+  claim names == last_32(old names + single_names(notices))
+  claim every name in names { (old names).has(name) or notices.has(Scope.name(name)) }
+
+  for at, notice in notices {
+    invariant names == last_32(old names + single_names(notices[..at]))
+
     if notice.is_prefix { continue }
     if names.size == max_remembered { _ = names.remove(0) }
     names.push(notice.text)

@@ -140,6 +140,7 @@ pub fn ScopeSet.fold_if_over(edit self, limit: Int) -> Text? {
   claim (result is none) == (old @scopes.size <= limit)
   claim if result is none { self == old self } else { @scopes.size < old @scopes.size }
   claim if result is some(prefix) { is_narrowest_fold(old @scopes, prefix) }
+  claim every member in @scopes { member.is_prefix or (old @scopes).has(member) }
 
   // No name is lost, and the only new ones are under the prefix.
   claim every name: Text {
