@@ -343,9 +343,7 @@ fn remember(edit names: List<Text>, notices: [Scope]) {
   claim names == last_32(old names + single_names(notices))
   claim every name in names { (old names).has(name) or notices.has(Scope.name(name)) }
 
-  for at, notice in notices {
-    invariant names == last_32(old names + single_names(notices[..at]))
-
+  for notice in notices {
     if notice.is_prefix { continue }
     if names.size == max_remembered { _ = names.remove(0) }
     names.push(notice.text)
