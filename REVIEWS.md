@@ -58,3 +58,71 @@ All of it ran against the built program, over loopback.
 - Full, stalled apps with the longest names beside 100 writers, in 16 MiB to 1 GB.
 
 I didn't try clients at public IP addresses.
+
+## 2027-01-06, at a382258, a second review
+I looked where the first review didn't, and found one bug, of speed. The first review's bug is still
+open. I saw a notice missed only in the first two cases for the owner, below.
+
+### Bug: changing every name in order takes minutes, and in reverse a second
+**Input.** Run `STET_MEMORY=6G tmp/main --allowance 100000`, with `--listen` and `--writers`.
+1. Connect 20 apps, which read all that they're sent. Each watches the 100,000 names from
+   `user:000000` to `user:099999`, in order. That takes 1.5 s in all, and nothing is folded.
+2. One writer sends `changed` for each of those names, in the same order, as a job that rewrites a
+   table would. It sends them without waiting, and reads its replies.
+
+**Right answer.** The writer has its last `ok`, and the apps their last notice, within seconds. The
+same changes in reverse order end the same watches, and bring the same notices, in 0.9 s.
+
+**What it did.** It took 195 s, so the last copies stayed stale for over three minutes. Each app got
+100,000 lines, and another client's `ping` was answered within 10 ms throughout.
+- With apps that weren't reading, it took 268 s in order, 111 s shuffled and 1.5 s in reverse.
+- In order, it took 11 s with one app, and 2.3 s with 20 apps of 10,000 watches.
+- README.md says that ending a watch takes time in proportion to the client's watches, and the owner
+  has accepted what a *watch* costs at the largest allowance. I count this all the same, since here
+  one writer waits for every app's share, and README.md's longest time for a whole allowance is 3 s.
+
+### For the owner to decide
+I saw each of these, and each could hurt a user. None counts as a bug, since each is either the
+listener's way of stopping or a gap that README.md or NOTES.md names.
+- **A restart that doesn't wait for the old broker to exit can lose a change for good.** After
+  SIGTERM the old broker frees its ports at once. But if one client is partway through a line, or has
+  stopped reading, it goes on answering its other connections for 3.4 s. NOTES.md gives that delay,
+  but nothing tells an operator to wait for the exit.
+  - Connect a writer, and have another client send `pi` with no line end. Send SIGTERM, and a second
+    later start a new broker on the same ports. An app connects to it, sends `watch user:1`, and gets
+    `ok 1`. The writer sends `changed user:1` on its old connection and gets `ok 0`, so it won't
+    resend. The app is never told, and its `ping` gets just `ok 1`.
+  - That happened in three runs of three, and three of three with a stalled reader in place of `pi`.
+    With neither, the writer got `bye shutdown` in time.
+  - The other way round, an app on the old broker gets `ok` for a `ping` with no notice of a change
+    that the new one has answered. That copy is stale only until `bye shutdown`.
+- **A writer that sends a batch and closes without reading loses most of it.** Of 1,000, 5,000 or
+  50,000 changes, only 409 were announced, at either address. Batches of 1 and 10 were announced in
+  full, so such a script would seem to work. README.md does say to resend what has no `ok`.
+- **The extra place for a second IP address can get the first app reset.** The first review saw both
+  served. In 261 MiB, both filled an allowance of 100,000 with the longest names, sent `restate a`,
+  and read about twice a second. 100 writers then sent 120,000 changes under `a`, with names that
+  grew from 101 to 1,024 bytes. One app was reset with no `bye` in five runs of five, and at least
+  once it was the first. An app by itself was never reset. It's the same for 10,000 in 36 MiB.
+- **An app that reads steadily, but slowly, can be taken for stalled.** After a burst of 80,000
+  changes, one that read 200 bytes every 0.1 s was reset with no `bye` after 81 s. At 5 KB a second
+  it stayed connected.
+
+### What else I tried
+All but the last ran against the built program, over loopback.
+- Filling both addresses in either order, from one IP address and from many, with 64 to 4,096 file
+  descriptors and with `STET_MEMORY=0`. README.md's counts held. All 100 writers also got in while
+  1,500 refused apps kept their sockets open.
+- Writers that connect for each change, 95 at once, and 8 at once beside up to 80 flooding writers
+  or 1,800 apps. None got `bye full`. Those that waited had their `ok` within 4 s.
+- Batches of up to 50,000 changes followed by a half-close, which were all announced and answered.
+- At both addresses: a last line with no end, a doubled CR, a byte order mark, the broker's own
+  replies as requests, and megabytes after a bad line.
+- A line split within a character after 70 s of silence, a notice after five minutes of silence, and
+  a broker paused for 70 s with lines half sent and writers waiting to connect.
+- An app that read 20 KB a second through a burst of 80,000 changes, and missed none.
+- Starting on IPv6, on `localhost`, on one port at two IP addresses, and with malformed addresses.
+- 5,000 apps from one public IP address, on the simulated network, which all got in.
+
+I didn't learn what share of a nearly full main address one public IP address gets. Nor did I try a
+client whose machine vanishes without closing its connection.
