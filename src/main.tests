@@ -409,6 +409,34 @@ test "a shutdown tells an idle client, and doesn't wait for it" {
   })
 }
 
+fn start_broker() -> scenarios.HostProcess {
+  server = start_command("--listen 127.0.0.1:8090 --writers 127.0.0.1:{writers_port}")
+  wait(100ms)
+  server
+}
+
+test "a change that's sent to the old broker in a restart is refused, and heard once it's resent" {
+  scenarios.run(main, autostart: false, () => {
+    old_broker = start_broker()
+    connect_to("writer", writers_port)
+    expect send("writer", "ping\n") == "ok 0\n"
+    expect send("app", "watch user:2\n") == "ok 1\n"
+    expect send("slow", "ping\npi") == "ok 0\n"
+    old_broker.signal(:term)
+    wait(1s)
+
+    _ = start_broker()
+    expect send("new app", "watch user:1\n") == "ok 1\n"
+    expect send("writer", "changed user:1\n") == "bye shutdown\n"
+    expect send("app", "ping\n") == "bye shutdown\n"
+
+    connect_to("new writer", writers_port)
+    expect send("new writer", "changed user:1\n") == "ok 0\n"
+    expect receive("new app") == "stale user:1\n"
+    expect old_broker.wait_for_exit(4s) == 0
+  })
+}
+
 test "a change at the writers' address reaches folded watches, and apps that skip their own" {
   with_writers(["writer"], () => {
     exceed_allowance("app")
