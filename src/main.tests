@@ -410,7 +410,7 @@ test "a shutdown tells an idle client, and doesn't wait for it" {
 }
 
 fn start_broker() -> scenarios.HostProcess {
-  server = start_command("--listen 127.0.0.1:8090 --writers 127.0.0.1:{writers_port}")
+  server = start_command("--listen 127.0.0.1:8090 --writers 127.0.0.1:7071 --allowance 3")
   wait(100ms)
   server
 }
@@ -434,6 +434,28 @@ test "a change that's sent to the old broker in a restart is refused, and heard 
     expect send("new writer", "changed user:1\n") == "ok 0\n"
     expect receive("new app") == "stale user:1\n"
     expect old_broker.wait_for_exit(4s) == 0
+  })
+}
+
+test "no request gets ok during a shutdown, whatever holds it up" {
+  scenarios.run(main, autostart: false, () => {
+    server = start_broker()
+    connect_to("late", each(scenarios.port, writers_port))
+    (start, rest) = each(
+      ("", "ping\n"),
+      ("", "watch a\n"),
+      ("", "changed a\nchanged-prefix\n"),
+      ("chan", "ged a\n"),
+    )
+    expect send("late", "ping\n{start}") == "ok 0\n"
+    if each(false, true) { expect send("slow", "pi") == "" } else { _ = block_writes_to_app() }
+
+    server.signal(each(:term, :int))
+    wait(each(1ms, 3s))
+    reply = write_bytes("late", rest, 1s)
+    expect reply.bytes() == "bye shutdown\n"
+    expect reply.is_closed()
+    expect server.wait_for_exit(4s) == 0
   })
 }
 

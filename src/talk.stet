@@ -39,6 +39,11 @@ pub fn handle_connection(edit connection: listener.Connection) {
     is_own_id(id) and last protocol.parse_request returned some(parsed) and parsed == request
   }
 
+  // A request is only carried out if the broker still had its addresses after it arrived.
+  claim before Hub.handle {
+    after listener.Connection.read_line_or returned some(_) { listener.is_stopping returned false }
+  }
+
   // What's taken from the broker is sent before any more is, so nothing is dropped or overtaken.
   claim before Hub.take_notices { has_sent_all() }
   claim before Hub.handle { has_sent_all() }
@@ -82,6 +87,12 @@ pub fn handle_writer(edit connection: listener.Connection) {
 
   claim before listener.Connection.send {
     after protocol.parse_request returned some(:changed(change)) { Hub.publish(change) returned _ }
+  }
+
+  // A request only gets `ok` if the broker still had its addresses after it arrived.
+  claim before listener.Connection.send(_, bytes) {
+    bytes != "ok 0\n".bytes
+      or after listener.Connection.read_line returned _ { listener.is_stopping returned false }
   }
 
   loop {
