@@ -1,11 +1,7 @@
 # Notes
 
 ## Open questions about the spec
-- Should `watch NAME` make the broker forget a remembered name? The ticket for `skip-repeats` lists
-  no such way to forget one. But an app that watches a name again holds a new copy, and leaving out
-  its next change would break rule 1. So rule 16 forgets that one name, and no other.
-- Should my own skipped change to a remembered name make the broker forget it too? It doesn't, since
-  announcing a change doesn't watch the name, so I still hold no copy. Rule 3 is read that way.
+None.
 
 ## Rules that must always hold
 1. If I hold a name and someone else changes it, I'm told, however my watches were folded.
@@ -32,6 +28,7 @@
 15. Skipping repeats never changes my watches, or what another client is told.
 16. A notice is left out as a repeat only if I was sent `stale NAME` while skipping repeats, and
     haven't watched that name since. A `stale-prefix` is never left out.
+17. A broker that has given up an address never answers `ok` to a request that I send after that.
 
 ## Other rules
 - There's no sign-in. Anyone who can reach an address can cause needless notices, and can take every
@@ -66,6 +63,6 @@
   forever. It's disconnected if it stalls for 60 s within a line, or while a write to it is blocked.
 - A full address turns newcomers away with `bye full`. It never ends a connection to make room.
 - A full main address may admit a few new IP addresses, so that one can't take every place.
-- If a client is partway through a line, everyone's `bye shutdown` may wait for up to 4 s.
+- A request that arrived before a shutdown, but hadn't been carried out, gets `bye shutdown` too.
 - `STET_MEMORY=0` turns the memory limit off, and then no allowance is too large for it.
 - Nothing is saved. A restart ends every connection, so every client drops its copies.

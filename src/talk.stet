@@ -22,6 +22,11 @@ spec fn has_sent_all() -> Bool {
     }
 }
 
+// The listener goes on reading after it has given up its address, which a new broker may then have.
+fn refuse_if_stopping() {
+  if listener.is_stopping() { fail listener.EndReason.draining }
+}
+
 pub fn handle_connection(edit connection: listener.Connection) {
   // A closed connection leaves nothing behind in the broker, and removes no other client.
   claim after Hub.join() returned id { Hub.leave(id) called }
@@ -58,6 +63,8 @@ pub fn handle_connection(edit connection: listener.Connection) {
       broker.notice_signal(member.id),
       () => Hub.has_notices(member.id),
     ) else continue
+
+    refuse_if_stopping()
 
     // A bad line closes the connection, since the client may be speaking some other protocol.
     request = protocol.parse_request(line) else return connection.send("bye bad-request\n")
@@ -97,7 +104,10 @@ pub fn handle_writer(edit connection: listener.Connection) {
 
   loop {
     connection.mark_idle()
-    match protocol.parse_request(connection.read_line(max_line_size)) {
+    line = connection.read_line(max_line_size)
+    refuse_if_stopping()
+
+    match protocol.parse_request(line) {
       some(:changed(change)) => Hub.publish(change)
       some(:ping) => {}
       some(:watch(_) | :unwatch(_) | :skip_own(_) | :skip_repeats(_))
