@@ -5,61 +5,9 @@ import exec
 import net
 import settings
 import tasks
-import unix
-import server/listener
-
-const allowance = 1000
-const max_allowance = 100_000
-const max_name_size = 1024
-
-// A client. It has to own the socket, which the connection only refers to.
-type Peer { socket: net.Conn, connection: listener.Connection }
-
-fn Peer.new(port: net.Port) -> Peer {
-  socket = net.connect("127.0.0.1", port)
-  connection = listener.wrap_outgoing(socket.id(), 30s)
-  Peer { socket, connection }
-}
-
-fn Peer.read_line(edit self) -> Text { @connection.read_line(2 * max_name_size).utf8_lossy() }
-
-fn Peer.expect_line(edit self, expected: Str) {
-  line = @read_line()
-  if line != expected {
-    Log.line("expected {expected}, but got {line}")
-    panic("the broker sent the wrong line")
-  }
-}
-
-fn Peer.exchange(edit self, request: Str, expected: Str) {
-  @connection.send("{request}\n")
-  @expect_line(expected)
-}
-
-fn Peer.expect_closed(edit self) {
-  _ = @read_line() catch :closed { return }
-  panic("a connection wasn't closed")
-}
-
-// Returns once the broker has closed its end too.
-fn Peer.leave(edit self) {
-  Net.shutdown(@socket)
-  @expect_closed()
-}
-
-// Sends a request, and returns the lines that came before its answer.
-fn Peer.ask(edit self, request: Str) -> List<Text> {
-  @connection.send("{request}\n")
-  var lines = List<Text>()
-  loop {
-    line = @read_line()
-    if line.strip_prefix("ok ")?.to_int() is some(count) {
-      if count > allowance { panic("a client is over its allowance") }
-      return lines
-    }
-
-    lines.push(line)
-  }
+import ./harness {
+  Peer, allowance, command, expect_full, fill, join, max_allowance, max_name_size, memory,
+  with_server, writers_flags, writers_port,
 }
 
 // Each client holds twice its allowance, and is pushed a notice for its first and last names.
@@ -108,24 +56,6 @@ fn check_full(port: net.Port) {
   if apps[2].read_line() != "stale a" { panic("a full broker didn't send a notice") }
 }
 
-fn writers_port(port: net.Port) -> net.Port { port + 1 }
-
-fn writers_flags(port: net.Port) -> List<Text> { ["--writers", "127.0.0.1:{writers_port(port)}"] }
-
-// Opens `count` connections, which each send the request and get the reply.
-fn join(port: net.Port, count: Size, request: Str, reply: Str) -> List<Peer> {
-  List.filled_by(count, _ => {
-    var peer = Peer(port)
-    peer.exchange(request, reply)
-    peer
-  })
-}
-
-fn expect_full(port: net.Port) {
-  var newcomer = Peer(port)
-  newcomer.expect_line("bye full")
-}
-
 // Three apps fill the main address, and a writer still gets in. Returns an app and a writer.
 fn check_writers(port: net.Port) -> List<Peer> {
   var apps = join(port, 3, "watch user:1", "ok 1")
@@ -162,13 +92,6 @@ fn check_writers(port: net.Port) -> List<Peer> {
   var late_writer = Peer(writers_port(port))
   late_writer.exchange("ping", "ok 0")
   [apps.remove(0), writer]
-}
-
-// Takes every place at an address, and checks that there are exactly `count`.
-fn fill(port: net.Port, count: Size) -> List<Peer> {
-  peers = join(port, count, "ping", "ok 0")
-  expect_full(port)
-  peers
 }
 
 // Neither address takes the other's places, whichever fills first, and every app hears every
@@ -308,13 +231,6 @@ fn check_longest_listing(port: net.Port, watch_count: Int) {
   app.exchange("list-folds {cursor}", "ok {watch_count}")
 }
 
-fn command(port: net.Port, flags: [Text]) -> exec.Command {
-  program = Env.get("PROGRAM") else panic("PROGRAM isn't set")
-  exec.any_program(program, ["--listen", "127.0.0.1:{port}"] + flags)
-}
-
-fn memory(size: Setting) -> exec.EnvVar { exec.EnvVar { name: "STET_MEMORY", value: size } }
-
 fn check_refused(port: net.Port, flags: [Text], limit: exec.EnvVar) {
   ran = exec.run(command(port, flags), exec.Start { settings: [limit] }, timeout: 10s) catch _ {
     panic("a broker ran with an allowance that doesn't fit")
@@ -324,39 +240,6 @@ fn check_refused(port: net.Port, flags: [Text], limit: exec.EnvVar) {
   if not ran.error.contains("--allowance is too large for the memory") {
     panic("a broker didn't say why it was refused")
   }
-}
-
-// Returns the result of `checks`, once the broker has shut down.
-fn with_server<R, E>(
-  port: net.Port,
-  flags: [Text],
-  variables: [exec.EnvVar],
-  limits: [exec.ResourceLimit] = [],
-  checks: fn() -> R fails E,
-) -> R {
-  :started(server) = exec.start(command(port, flags), exec.Start {
-    output: :pipe,
-    error: :inherit,
-    settings: variables,
-    limits,
-  }) else panic("the server didn't start")
-
-  // It prints a line for each address that's ready.
-  output = Exec.stream(server, :output) else panic("the output is a pipe")
-  var printed = ""
-  while printed.count("\n") < if flags.has("--writers") { 2 } else { 1 } {
-    printed.add((output.next() else panic("the server didn't start")).utf8_lossy())
-  }
-
-  outcome = checks()
-
-  // On Windows, :term is a kill.
-  stopped = exec.stop(server, :term, 10s)
-  if stopped is not :exited(0) and Process.system() is not :windows {
-    panic("the server didn't stop cleanly")
-  }
-
-  outcome
 }
 
 fn main() {
