@@ -6,6 +6,7 @@ This is in Python because Stet can't choose the address that a connection comes 
 import contextlib
 import os
 import re
+import resource
 import socket
 import subprocess
 import time
@@ -76,6 +77,39 @@ def check_burst():
     app.send(["ping"])
     assert "ok 10000\n" in app.lines
 
+
+def fill(port, source_of):
+    """Connects until the address is full, and returns those who got in."""
+    peers = []
+    while True:
+        peer = Peer(port, source_of(len(peers)))
+        peer.send(["ping"])
+        reply = peer.lines.readline()
+        if reply == "bye full\n":
+            return peers
+        assert reply == "ok 0\n", reply
+        peers.append(peer)
+
+
+def count_places(source_of, allowance, memory):
+    def limit_files():
+        resource.setrlimit(resource.RLIMIT_NOFILE, (512, 512))
+
+    with broker(allowance, memory, preexec_fn=limit_files):
+        apps, writers = fill(PORT, source_of), fill(WRITERS_PORT, source_of)
+    assert apps and len(writers) == 100, f"{len(apps)} apps and {len(writers)} writers got in"
+    return len(apps)
+
+
+def check_places(allowance, memory):
+    """As many get in from many IP addresses as from one, whether memory or files run out."""
+    from_one = count_places(lambda _: "127.0.0.1", allowance, memory)
+    from_many = count_places(lambda i: f"127.0.{1 + i // 200}.{1 + i % 200}", allowance, memory)
+    assert from_many == from_one, f"{from_many} apps got in where {from_one} fit"
+
+
+for setting in [(1, "16M"), (1000, "64M"), (1000, "1G"), (100_000, "1G"), (1, "8G"), (1, "0")]:
+    check_places(*setting)
 
 with broker(10_000, least_memory(10_000)):
     check_burst()
