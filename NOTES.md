@@ -61,8 +61,10 @@ None.
 - A connection that begins with an HTTP request line is closed with no `bye bad-request`.
 - A client has 60 s to begin its first request, and after that may stay silent between requests
   forever. It's disconnected if it stalls for 60 s within a line, or while a write to it is blocked.
-- A full address turns newcomers away with `bye full`. It never ends a connection to make room.
-- A full main address may admit a few new IP addresses, so that one can't take every place.
+- A full address turns newcomers away with `bye full`, whatever their IP addresses. It never ends a
+  connection to make room.
+- Once the main address is three quarters full, Stet's listener also turns away a public IP address
+  that has half of the places.
 - A request that arrived before a shutdown, but hadn't been carried out, gets `bye shutdown` too.
 - `STET_MEMORY=0` turns the memory limit off, and then no allowance is too large for it.
 - Nothing is saved. A restart ends every connection, so every client drops its copies.

@@ -35,7 +35,6 @@ data Options is cli.Cli {
   allowance: Allowance = 1000,  // how many watches each client may have
 }
 
-// The listener would admit one client even if none fit, and reset it when memory ran out.
 fn check_room(limits: Limits, memory: Int?) {
   if memory is some(size) and places.for_clients(limits, size) < 1 {
     needed = (2 * places.client_memory(limits)).ceil_div(1 << 20)
@@ -73,11 +72,7 @@ fn main() {
   limits = Limits { watches: allowance }
   memory = runtime.read(:memory_limit)
   check_room(limits, memory)
-  options = if writers is not none and memory is some(size) {
-    places.client_options_beside_writers(limits, size)
-  } else {
-    places.client_options(limits)
-  }
+  options = places.client_options(limits, memory)
 
   with Hub = Broker(limits) {
     _ = tasks.all(

@@ -309,7 +309,7 @@ fn main_with_two_places() -> u8 {
     has_listened = listener.serve(
       "127.0.0.1",
       scenarios.port,
-      listener.Options { ..places.client_options(limits), max_connections: 2 },
+      places.client_options(limits, memory: 4 * places.client_memory(limits)),
       _ => {},
       connection => talk.handle_connection(edit connection),
       talk.send_goodbye,
@@ -380,12 +380,8 @@ test "a broker that can't listen exits with 1" {
 }
 
 test "a client is counted as about 7 MB at the default allowance, and 140 MB at the largest" {
-  expect 6_500_000
-    < places.client_options(Limits { watches: 1000 }).memory_per_connection
-    < 7_500_000
-  expect 135_000_000
-    < places.client_options(Limits { watches: 100_000 }).memory_per_connection
-    < 145_000_000
+  expect 6_500_000 < places.client_memory(Limits { watches: 1000 }) < 7_500_000
+  expect 135_000_000 < places.client_memory(Limits { watches: 100_000 }) < 145_000_000
 }
 
 test "a bad line closes the connection" {
@@ -551,10 +547,10 @@ test "a connection that begins with an HTTP request line is closed with no goodb
   })
 }
 
-// Connects to the writers' address from `source`, and returns the answer to a ping.
-fn ping_from(source: Str, edit sockets: List<net.Conn>) -> Text {
+// Connects from `source`, and returns the answer to a ping.
+fn ping_from(source: Str, edit sockets: List<net.Conn>, port: net.Port = writers_port) -> Text {
   fake_net.at(source)
-  socket = net.connect("127.0.0.1", writers_port)
+  socket = net.connect("127.0.0.1", port)
   var connection = listener.wrap_outgoing(socket.id(), 1s)
   sockets.push(socket)
   connection.send("ping\n")
@@ -568,6 +564,16 @@ test "the writers' address has exactly 100 places, wherever the writers come fro
     replies = List.filled_by(100, _ => ping_from(source, edit sockets) catch _ { "" })
     expect replies.count(reply => reply == "ok 0") == 100
     expect (ping_from("10.9.9.9", edit sockets) catch _ { "" }) == "bye full"
+  })
+}
+
+test "a full broker turns a newcomer away, whatever its IP address" {
+  scenarios.run(main_with_two_places, () => {
+    network = each("10.1.2", "93.184.216")
+    var sockets = List<net.Conn>()
+    replies =
+      List.filled_by(3, i => ping_from("{network}.{i + 1}", edit sockets, 8090) catch _ { "" })
+    expect replies == ["ok 0", "ok 0", "bye full"]
   })
 }
 

@@ -29,20 +29,15 @@ fn common_options() -> listener.Options {
   }
 }
 
-// The listener admits as many clients as fit, and then a few from new addresses.
-pub fn client_options(limits: Limits) -> listener.Options {
-  listener.Options { ..common_options(), memory_per_connection: client_memory(limits) }
-}
+// Without `max_connections`, a full listener would still admit a few clients from new IP addresses.
+// It lowers the number if there are too few files.
+pub fn client_options(limits: Limits, memory: Int?) -> listener.Options {
+  max_connections = match memory {
+    some(size) => for_clients(limits, size)
+    none => common_options().effective_max_connections()
+  }
 
-// Admits just as many when there's a writers' address too. Stet takes one of this listener's places
-// for each of the other's, up to half of them, as if a writer were as large as a client. So this
-// makes that many more seem to fit. Setting `max_connections` would shut out the new addresses.
-pub fn client_options_beside_writers(limits: Limits, memory: Int) -> listener.Options {
-  require for_clients(limits, memory) >= 1
-
-  wanted = for_clients(limits, memory)
-  asked = wanted + min(wanted, for_writers)
-  listener.Options { ..common_options(), memory_per_connection: memory / 2 / asked }
+  listener.Options { ..common_options(), max_connections }
 }
 
 pub fn writer_options() -> listener.Options {
