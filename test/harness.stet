@@ -32,6 +32,13 @@ pub fn Peer.exchange(edit self, request: Str, expected: Str) {
   @expect_line(expected)
 }
 
+// Sends a request for each name, without waiting. The client has `count` watches before them, and
+// each has to add `step`.
+pub fn Peer.send_each(edit self, verb: Str, names: [Text], count: Int, step: Int) {
+  @connection.send_while_reading(names.map(name => "{verb} {name}\n").join(""), 1 << 20)
+  for done in 1..=names.size { @expect_line("ok {count + done * step}") }
+}
+
 pub fn Peer.expect_closed(edit self) {
   _ = @read_line() catch :closed { return }
   panic("a connection wasn't closed")
