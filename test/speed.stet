@@ -40,6 +40,12 @@ fn expect_told(edit app: Peer, names: [Text]) {
   }
 }
 
+// Skips any notices that are on their way.
+fn expect_no_watches(edit app: Peer) {
+  _ = app.ask("ping")
+  app.exchange("ping", "ok 0")
+}
+
 // Five apps watch the same names, and a writer changes them all.
 fn check_whole_table(port: net.Port, order: Order) {
   var apps = List.filled_by(5, _ => Peer(port))
@@ -63,9 +69,43 @@ fn check_whole_table(port: net.Port, order: Order) {
     panic("changing every name is too slow")
   }
 
-  for edit app in apps {
-    _ = app.ask("ping")
-    app.exchange("ping", "ok 0")
+  for edit app in apps { expect_no_watches(edit app) }
+}
+
+// Sends the requests in batches, and returns how long the median batch took. A busy machine hardly
+// changes that.
+fn time_batches(edit app: Peer, verb: Str, names: [Text], count: Int, step: Int) -> Duration {
+  var times = List<Duration>()
+  for start in 0..names.size by 200 {
+    started = Clock.monotonic()
+    app.send_each(verb, names[start..start + 200], count + start * step, step)
+    times.push(Clock.monotonic() - started)
+  }
+
+  times.sort()
+  times[times.size / 2]
+}
+
+// Wherever a watch is among the others, adding it or ending it in any way takes about as long as a
+// request that does neither.
+fn check_each_way(port: net.Port, order: Order) {
+  var app = Peer(port)
+  names = names_in(order)
+  neither = time_batches(edit app, "unwatch", names, count: 0, step: 0)
+  for verb in ["unwatch", "unwatch-prefix", "changed", "changed-prefix"] {
+    adding = time_batches(edit app, "watch", names, count: 0, step: 1)
+    ending = if verb.starts_with("unwatch") {
+      time_batches(edit app, verb, names, count: names.size, step: -1)
+    } else {
+      var writer = Peer(writers_port(port))
+      time_batches(edit writer, verb, names, count: 0, step: 0)
+    }
+
+    expect_no_watches(edit app)
+    if max(adding, ending) > neither * 10 {
+      Log.line("{order} batches took {adding} to watch and {ending} for {verb}, against {neither}")
+      panic("adding or ending a watch is too slow")
+    }
   }
 }
 
@@ -73,6 +113,7 @@ fn main() {
   port = settings.port("PORT") else panic("PORT isn't set")
   flags = writers_flags(port) + ["--allowance", "{max_allowance}"]
   for order in Order.all {
+    with_server(port, flags, [memory("3G")], () => check_each_way(port, order))
     with_server(port, flags, [memory("3G")], () => check_whole_table(port, order))
   }
 }
