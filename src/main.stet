@@ -72,9 +72,9 @@ fn main() {
   limits = Limits { watches: allowance }
   memory = runtime.read(:memory_limit)
   check_room(limits, memory)
-  options = places.client_options(limits, memory)
 
   with Hub = Broker(limits) {
+    options = places.client_options(limits, memory)
     _ = tasks.all(
       () => serve(listen, "listening", options, app => talk.handle_connection(edit app)),
       () => {
