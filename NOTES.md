@@ -4,7 +4,8 @@
 None.
 
 ## Rules that must always hold
-1. If I hold a name and someone else changes it, I'm told, however my watches were folded.
+1. If I hold a name and someone else changes it, I'm told, however my watches were folded, and in
+   whatever order the changes come.
 2. Once my request is answered, I have no more watches than my allowance.
 3. If I skip my own changes, I still hear everyone else's, even to a name that I just changed.
    Only the repeats that I asked to skip are left out.

@@ -191,7 +191,10 @@ test "restating leaves just the watches that unwatch-prefix would" (seed: sim.Se
     request = protocol.parse_request("{verb} {text}") else panic("the request is valid")
     if restating.handle(id, request) is none { continue }
     _ = unwatching.handle(id, without_restating(request))
-    expect ids.all(other => restating.clients[other].watches == unwatching.clients[other].watches)
+    expect ids.all(
+      other => restating.clients[other].watches.scopes.into_list()
+        == unwatching.clients[other].watches.scopes.into_list()
+    )
   }
 }
 
@@ -233,6 +236,9 @@ test "skipping repeats changes no watch, and nothing that another client is told
     is_left_out = id == ids[0] and request is :skip_repeats(_)
     twin_reply = twin.handle(id, if is_left_out { :ping } else { request })
     expect id == ids[0] or reply == twin_reply
-    expect ids.all(other => skipping.clients[other].watches == twin.clients[other].watches)
+    expect ids.all(
+      other => skipping.clients[other].watches.scopes.into_list()
+        == twin.clients[other].watches.scopes.into_list()
+    )
   }
 }

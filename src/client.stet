@@ -54,11 +54,13 @@ pub type Client {
 
   // Leaving out a repeat does no harm, since there's no copy to drop and no watch to end.
   claim every name in @remembered {
-    not @held.has(name) and not @watches.scopes.has(Scope.name(name))
+    not @held.has(name) and not @watches.scopes.items.has(Scope.name(name))
   }
 
   // A name's own watch has fired by the time that its notice waits.
-  claim every notice in @notices.scopes { notice.is_prefix or not @watches.scopes.has(notice) }
+  claim every notice in @notices.scopes.items {
+    notice.is_prefix or not @watches.scopes.items.has(notice)
+  }
 
 pub fn Client.new(limits: Limits) -> Client { Client { limits } }
 
@@ -137,7 +139,7 @@ pub spec fn Client.has_watched(self, before: Client, name: Text, folded: Text?) 
   is_over = before.watches.scopes.size == before.limits.watches and not before.watches.covers(name)
   is_fold_right = match folded {
     some(prefix) =>
-      is_over and is_narrowest_fold(before.watches.scopes + [Scope.name(name)], prefix)
+      is_over and is_narrowest_fold(before.watches.scopes.items + [Scope.name(name)], prefix)
     none => not is_over
   }
 
@@ -165,7 +167,7 @@ pub fn Client.may_send(self, request: Request) -> Bool {
 // Does the part of a request that concerns only the client who sent it.
 pub fn Client.answer(edit self, request: Request) -> Reply {
   proved require @may_send(request)
-  claim result.notices == old @notices.scopes and result.watch_count == @watches.scopes.size
+  claim result.notices == old @notices.scopes.items and result.watch_count == @watches.scopes.size
   claim if request is :watch(name) { @held.has(name) and @watches.covers(name) }
   claim every name: Text {
     @held.has(name) == (old self).holds_after(request, result, name)
@@ -211,6 +213,11 @@ pub fn Client.answer(edit self, request: Request) -> Reply {
   match request {
     :watch(name) => {
       @watches.insert(Scope.name(name))
+      prove @watches.scopes.size == old @watches.scopes.size + Int(not (old @watches).covers(name))
+      spec wanted = old @watches.scopes.items + [Scope.name(name)]
+      prove (old @watches).covers(name)
+        or every scope in wanted { @watches.scopes.items.has(scope) }
+      prove every scope in @watches.scopes.items { wanted.has(scope) }
       folded = @watches.fold_if_over(@limits.watches)
 
       // The client is about to have a new copy, so the next notice for it is no repeat.
@@ -271,7 +278,7 @@ pub spec fn Client.is_told(self, notices: [Scope], change: Scope) -> Bool {
 pub spec fn Client.has_heard(self, before: Client, change: Scope, is_own: Bool) -> Bool {
   opaque
   if not before.is_owed_notice(change, is_own) { return identical(self, before) }
-  before.is_told(@notices.scopes, change)
+  before.is_told(@notices.scopes.items, change)
     and @watches.is_without(before.watches, change)
     and @held == before.held
     and @skips_own == before.skips_own
@@ -283,7 +290,7 @@ pub spec fn Client.has_heard(self, before: Client, change: Scope, is_own: Bool) 
 // skips. Returns whether it did.
 pub fn Client.hear(edit self, change: Scope, is_own: Bool) -> Bool {
   spec is_skipped = is_own and old @skips_own
-  spec touches_watch = any watch in old @watches.scopes { watch.overlaps(change) }
+  spec touches_watch = any watch in old @watches.scopes.items { watch.overlaps(change) }
   spec touches_restatement = old @restatement is some(open) and open.overlaps(change)
   claim result
     == (not is_skipped
@@ -311,7 +318,7 @@ pub fn Client.hear(edit self, change: Scope, is_own: Bool) -> Bool {
 
   // A watch on a single name fires once.
   claim if not is_skipped {
-    every watch in @watches.scopes { watch.is_prefix or not change.matches(watch.text) }
+    every watch in @watches.scopes.items { watch.is_prefix or not change.matches(watch.text) }
   }
 
   // A skipped change mustn't use up the watch, since the writer keeps its copy.
@@ -328,11 +335,11 @@ pub fn Client.hear(edit self, change: Scope, is_own: Bool) -> Bool {
 }
 
 pub fn Client.take_notices(edit self) -> List<Scope> {
-  claim result == old @notices.scopes and @notices.scopes.is_empty()
+  claim result == old @notices.scopes.items and @notices.scopes.size == 0
   claim @remembered == (old self).remembered_after(result)
 
   @held = proof_only(@held.filter(name => not @notices.covers(name)))
-  notices = replace(edit @notices, ScopeSet()).scopes
+  notices = replace(edit @notices, ScopeSet()).scopes.into_list()
   if @skips_repeats { remember(edit @remembered, notices) }
   notices
 }

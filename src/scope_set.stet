@@ -1,32 +1,33 @@
 // A set of names, kept as sorted scopes that don't overlap. The scopes under a prefix are then
 // neighbors, and a binary search finds them.
+import ./block_list { BlockList }
 import ./scope { Scope, any_matches }
 
 pub type ScopeSet {
-  pub readonly scopes: List<Scope> = [],
+  pub readonly scopes: BlockList<Scope> = BlockList.new(),
 
   // How many bytes each scope shares with the one before it, so that a fold needn't read them all.
-  shared_sizes: List<Int> = [],
+  shared_sizes: BlockList<Int> = BlockList.new(),
 }
   claim every j in 0..@scopes.size {
-    every i in 0..j { precedes(@scopes[i], @scopes[j]) }
+    every i in 0..j { precedes(@scopes.items[i], @scopes.items[j]) }
   }
 
   claim @shared_sizes.size == @scopes.size
   claim every i in 1..@scopes.size {
-    @shared_sizes[i] == shared_size(@scopes[i - 1].text, @scopes[i].text)
+    @shared_sizes.items[i] == shared_size(@scopes.items[i - 1].text, @scopes.items[i].text)
   }
 
 spec fn precedes(first: Scope, second: Scope) -> Bool {
   first.text < second.text and not first.contains(second)
 }
 
-pub spec fn ScopeSet.covers(self, name: Str) -> Bool { any_matches(@scopes, name) }
+pub spec fn ScopeSet.covers(self, name: Str) -> Bool { any_matches(@scopes.items, name) }
 
 // True if the set is `before`, less just the scopes that `removed` contains.
 pub spec fn ScopeSet.is_without(self, before: ScopeSet, removed: Scope) -> Bool {
   every member: Scope {
-    @scopes.has(member) == (before.scopes.has(member) and not removed.contains(member))
+    @scopes.items.has(member) == (before.scopes.items.has(member) and not removed.contains(member))
   }
 }
 
@@ -46,7 +47,7 @@ pub spec fn is_narrowest_fold(scopes: [Scope], prefix: Text) -> Bool {
 }
 
 spec fn ScopeSet.has_prefix_after(self, prefix: Text, cursor: Str) -> Bool {
-  @scopes.has(Scope.prefix(prefix)) and (cursor == "" or prefix > cursor)
+  @scopes.items.has(Scope.prefix(prefix)) and (cursor == "" or prefix > cursor)
 }
 
 // True if `page` is the set's prefixes after `cursor`, in order. It leaves one out only if it's
@@ -73,11 +74,11 @@ pub fn ScopeSet.new() -> ScopeSet { ScopeSet {} }
 
 // True if `scope` matches some name in the set.
 pub fn ScopeSet.overlaps(self, scope: Scope) -> Bool {
-  claim result == any member in @scopes { member.overlaps(scope) }
+  claim result == any member in @scopes.items { member.overlaps(scope) }
 
   at = @position(scope)
-  (at > 0 and @scopes[at - 1].contains(scope))
-    or (at < @scopes.size and @scopes[at].overlaps(scope))
+  (at > 0 and @scopes.item(at - 1).contains(scope))
+    or (at < @scopes.size and @scopes.item(at).overlaps(scope))
 }
 
 // The first `limit` prefixes in the set that come after `cursor`. An empty cursor skips none, not
@@ -86,13 +87,37 @@ pub fn ScopeSet.prefixes_after(self, cursor: Str, limit: Size) -> List<Text> {
   claim @has_page(result, cursor, limit)
 
   start = if cursor == "" { 0 } else { @scopes.partition_point(member => member.text <= cursor) }
-  var prefixes = List<Text>()
-  for member in @scopes[start..] {
-    if prefixes.size == limit { break }
-    if member.is_prefix { prefixes.push(member.text) }
+  var prefixes = List<Text>(), at = start
+  while at < @scopes.size {
+    invariant start <= at <= @scopes.size and prefixes.size <= limit
+    invariant are_prefixes_in(prefixes, @scopes.items, start, at)
+
+    piece = @scopes.piece_from(at)
+    for offset, member in piece {
+      invariant prefixes.size <= limit
+      invariant are_prefixes_in(prefixes, @scopes.items, start, at + offset)
+
+      prove member == @scopes.items[at + offset]
+      if prefixes.size == limit { return prefixes }
+      if member.is_prefix { prefixes.push(member.text) }
+    }
+
+    at += piece.size
   }
 
   prefixes
+}
+
+// True if `prefixes` are those among the scopes from `start` up to `end`, in order.
+spec fn are_prefixes_in(prefixes: [Text], scopes: [Scope], start: Int, end: Int) -> Bool {
+  is_ordered = every j in 0..prefixes.size {
+    every i in 0..j { prefixes[i] < prefixes[j] }
+  }
+
+  is_complete = every i in start..end { not scopes[i].is_prefix or prefixes.has(scopes[i].text) }
+  is_ordered and is_complete and every prefix in prefixes {
+    any i in start..end { scopes[i] == Scope.prefix(prefix) }
+  }
 }
 
 // Adds the names that `scope` matches. It takes the place of any scopes that it contains.
@@ -101,17 +126,24 @@ pub fn ScopeSet.insert(edit self, scope: Scope) {
     @covers(name) == ((old self).covers(name) or scope.matches(name))
   }
 
-  claim every member in @scopes { member == scope or (old @scopes).has(member) }
+  claim every member in @scopes.items { member == scope or (old @scopes.items).has(member) }
+  claim every member in old @scopes.items { scope.contains(member) or @scopes.items.has(member) }
+  claim @scopes.items.has(scope) or any member in old @scopes.items { member.contains(scope) }
   claim @scopes.size <= old @scopes.size + 1
-  claim if any member in old @scopes { member.contains(scope) } { @scopes == old @scopes }
-  claim if has_two_within(old @scopes, scope) { @scopes.size < old @scopes.size }
+  claim @scopes.size > old @scopes.size
+    or any member in old @scopes.items { member.overlaps(scope) }
+  claim if any member in old @scopes.items { member.contains(scope) } {
+    @scopes.items == old @scopes.items
+  }
+
+  claim if has_two_within(old @scopes.items, scope) { @scopes.size < old @scopes.size }
 
   at = @position(scope)
-  if at > 0 and @scopes[at - 1].contains(scope) { return }
-  if at < @scopes.size and @scopes[at].contains(scope) { return }
+  if at > 0 and @scopes.item(at - 1).contains(scope) { return }
+  if at < @scopes.size and @scopes.item(at).contains(scope) { return }
   end = @end_of_run(scope, at)
-  @scopes.replace_range(at, end, [scope])
-  @shared_sizes.replace_range(at, end, [0])
+  @scopes.replace_range(at, end, scope)
+  @shared_sizes.replace_range(at, end, 0)
   update_shared_size(@scopes, edit @shared_sizes, at)
   update_shared_size(@scopes, edit @shared_sizes, at + 1)
 }
@@ -122,9 +154,11 @@ pub fn ScopeSet.remove_within(edit self, scope: Scope) {
     if (old self).covers(name) { @covers(name) or scope.matches(name) }
   }
 
-  claim @is_without(old self, scope)
-  claim every member in old @scopes { scope.contains(member) or @scopes.has(member) }
-  claim every member in @scopes { (old @scopes).has(member) and not scope.contains(member) }
+  claim @is_without(old self, scope) and @scopes.size <= old @scopes.size
+  claim every member in old @scopes.items { scope.contains(member) or @scopes.items.has(member) }
+  claim every member in @scopes.items {
+    (old @scopes.items).has(member) and not scope.contains(member)
+  }
 
   at = @position(scope)
   end = @end_of_run(scope, at)
@@ -139,8 +173,8 @@ pub fn ScopeSet.fold_if_over(edit self, limit: Int) -> Text? {
   require limit >= 1
   claim (result is none) == (old @scopes.size <= limit)
   claim if result is none { self == old self } else { @scopes.size < old @scopes.size }
-  claim if result is some(prefix) { is_narrowest_fold(old @scopes, prefix) }
-  claim every member in @scopes { member.is_prefix or (old @scopes).has(member) }
+  claim if result is some(prefix) { is_narrowest_fold(old @scopes.items, prefix) }
+  claim every member in @scopes.items { member.is_prefix or (old @scopes.items).has(member) }
 
   // No name is lost, and the only new ones are under the prefix.
   claim every name: Text {
@@ -163,37 +197,54 @@ pub fn ScopeSet.fold_if_over(edit self, limit: Int) -> Text? {
 // two neighbors.
 fn ScopeSet.narrowest_shared_prefix(self) -> Text {
   require @scopes.size >= 2
-  claim is_narrowest_fold(@scopes, result)
+  claim is_narrowest_fold(@scopes.items, result)
 
-  var best = 1, longest = @shared_sizes[1]
-  for at in 2..@scopes.size {
-    invariant 1 <= best < @scopes.size and longest == @shared_sizes[best]
-    invariant every i in 1..at { @shared_sizes[i] <= longest }
+  var best = 1, longest = @shared_sizes.item(1), at = 2
+  while at < @scopes.size {
+    invariant 1 <= best < at <= @scopes.size and longest == @shared_sizes.items[best]
+    invariant every i in 1..at { @shared_sizes.items[i] <= longest }
 
-    if @shared_sizes[at] > longest {
-      best = at
-      longest = @shared_sizes[at]
+    piece = @shared_sizes.piece_from(at)
+    for offset, size in piece {
+      invariant 1 <= best < at + offset and longest == @shared_sizes.items[best]
+      invariant every i in 1..at + offset { @shared_sizes.items[i] <= longest }
+
+      if size > longest {
+        best = at + offset
+        longest = size
+      }
     }
+
+    at += piece.size
   }
 
   // Two scopes under a prefix have only scopes under it between them.
   prove every other: Text {
-    if has_two_within(@scopes, Scope.prefix(other)) {
+    if has_two_within(@scopes.items, Scope.prefix(other)) {
       any i in 1..@scopes.size {
-        @scopes[i - 1].text.starts_with(other) and @scopes[i].text.starts_with(other)
+        @scopes.items[i - 1].text.starts_with(other) and @scopes.items[i].text.starts_with(other)
       }
     }
   }
 
-  @scopes[best].text[..longest]
+  @scopes.item(best).text[..longest]
 }
 
 // Call this when the scope at `at`, if there is one, has a new neighbor before it.
-fn update_shared_size(scopes: [Scope], edit sizes: [Int], at: Int) {
+fn update_shared_size(scopes: BlockList<Scope>, edit sizes: BlockList<Int>, at: Int) {
   require sizes.size == scopes.size
+  claim sizes.size == scopes.size
+  claim every i in 1..scopes.size {
+    sizes.items[i]
+      == if i == at {
+        shared_size(scopes.items[i - 1].text, scopes.items[i].text)
+      } else {
+        (old sizes).items[i]
+      }
+  }
 
   if 0 < at < scopes.size {
-    sizes[at] = shared_size(scopes[at - 1].text, scopes[at].text)
+    sizes.set(at, shared_size(scopes.item(at - 1).text, scopes.item(at).text))
   }
 }
 
@@ -214,7 +265,7 @@ fn shared_size(first: Str, second: Str) -> Int {
 // Where `scope` belongs in the order.
 fn ScopeSet.position(self, scope: Scope) -> Int {
   claim 0 <= result <= @scopes.size
-  claim every i, member in @scopes { (i < result) == (member.text < scope.text) }
+  claim every i, member in @scopes.items { (i < result) == (member.text < scope.text) }
 
   @scopes.partition_point(member => member.text < scope.text)
 }
@@ -222,12 +273,12 @@ fn ScopeSet.position(self, scope: Scope) -> Int {
 // Where the scopes that `scope` contains end, given its position.
 fn ScopeSet.end_of_run(self, scope: Scope, start: Int) -> Int {
   require 0 <= start <= @scopes.size
-  proved require every i, member in @scopes { (i < start) == (member.text < scope.text) }
+  proved require every i, member in @scopes.items { (i < start) == (member.text < scope.text) }
   claim start <= result <= @scopes.size
-  claim every i, member in @scopes { scope.contains(member) == (start <= i < result) }
+  claim every i, member in @scopes.items { scope.contains(member) == (start <= i < result) }
 
   var end = start
-  while end < @scopes.size and scope.contains(@scopes[end]) { end += 1 }
+  while end < @scopes.size and scope.contains(@scopes.item(end)) { end += 1 }
 
   end
 }
