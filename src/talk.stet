@@ -5,6 +5,9 @@ import server/listener
 import ./broker { Hub }
 import ./protocol { max_line_size }
 
+// How many lines of its batch a client may have handled before it gives way to the others.
+const max_lines_in_turn = 8
+
 // However a connection ends, its Member is dropped, and that frees its watches.
 unique type Member { id: Int } cleanup Hub.leave(id)
 
@@ -27,6 +30,24 @@ fn refuse_if_stopping() {
   if listener.is_stopping() { fail listener.EndReason.draining }
 }
 
+// Returns none if the client has notices to send before it has a whole line.
+fn next_line(edit connection: listener.Connection, id: Int, edit lines_in_turn: Int) -> List<u8>? {
+  claim if succeeds and result is some(line) {
+    (last listener.Connection.read_line returned buffered and buffered == line)
+      or (last listener.Connection.read_line_or returned some(awaited) and awaited == line)
+  }
+
+  // `read_line_or` gives way at every line. Each notice from a batch of changes would then be a
+  // write of its own, which costs far more than the change.
+  if lines_in_turn < max_lines_in_turn and connection.buffered().has('\n') {
+    lines_in_turn += 1
+    return connection.read_line(max_line_size)
+  }
+
+  lines_in_turn = 1
+  connection.read_line_or(max_line_size, broker.notice_signal(id), () => Hub.has_notices(id))
+}
+
 pub fn handle_connection(edit connection: listener.Connection) {
   // A closed connection leaves nothing behind in the broker, and removes no other client.
   claim after Hub.join() returned id { Hub.leave(id) called }
@@ -34,7 +55,7 @@ pub fn handle_connection(edit connection: listener.Connection) {
 
   // A connection only acts as the client that it joined as, and on the line that it last read.
   claim before protocol.parse_request(line) {
-    last listener.Connection.read_line_or returned some(received) and received == line
+    last next_line returned some(received) and received == line
   }
 
   claim Hub.publish never called
@@ -46,24 +67,20 @@ pub fn handle_connection(edit connection: listener.Connection) {
 
   // A request is only carried out if the broker still had its addresses after it arrived.
   claim before Hub.handle {
-    after listener.Connection.read_line_or returned some(_) { listener.is_stopping returned false }
+    after next_line returned some(_) { listener.is_stopping returned false }
   }
 
   // What's taken from the broker is sent before any more is, so nothing is dropped or overtaken.
   claim before Hub.take_notices { has_sent_all() }
   claim before Hub.handle { has_sent_all() }
-  claim before listener.Connection.read_line_or { has_sent_all() }
+  claim before next_line { has_sent_all() }
 
   member = Member { id: Hub.join() }
+  var lines_in_turn = 0
   loop {
     connection.send(protocol.format_notices(Hub.take_notices(member.id)))
     connection.mark_idle()  // A shutdown doesn't wait for a connection that is between requests.
-    line = connection.read_line_or(
-      max_line_size,
-      broker.notice_signal(member.id),
-      () => Hub.has_notices(member.id),
-    ) else continue
-
+    line = next_line(edit connection, member.id, edit lines_in_turn) else continue
     refuse_if_stopping()
 
     // A bad line closes the connection, since the client may be speaking some other protocol.

@@ -47,7 +47,7 @@ fn expect_no_watches(edit app: Peer) {
 }
 
 // Five apps watch the same names, and a writer changes them all.
-fn check_whole_table(port: net.Port, order: Order) {
+fn check_whole_table(port: net.Port, writer_port: net.Port, order: Order) {
   var apps = List.filled_by(5, _ => Peer(port))
   for edit app in apps {
     app.send_each("watch", names_in(:ascending), count: 0, step: 1)
@@ -58,7 +58,7 @@ fn check_whole_table(port: net.Port, order: Order) {
   (_, elapsed) = tasks.all(
     () => tasks.each(edit apps, (_, app) => expect_told(edit app, names)),
     () => {
-      var writer = Peer(writers_port(port))
+      var writer = Peer(writer_port)
       writer.send_each("changed", names, count: 0, step: 0)
       Clock.monotonic() - started
     },
@@ -114,6 +114,8 @@ fn main() {
   flags = writers_flags(port) + ["--allowance", "{max_allowance}"]
   for order in Order.all {
     with_server(port, flags, [memory("3G")], () => check_each_way(port, order))
-    with_server(port, flags, [memory("3G")], () => check_whole_table(port, order))
+    for writer_port in [port, writers_port(port)] {
+      with_server(port, flags, [memory("3G")], () => check_whole_table(port, writer_port, order))
+    }
   }
 }
