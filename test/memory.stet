@@ -1,0 +1,64 @@
+// No app that the built broker admits runs out of memory, whatever lengths its names have had.
+import net
+import settings
+import tasks
+import ./harness { Peer, max_allowance, memory, with_server, writers_flags }
+
+// An app fills its allowance with names of one size, and then keeps just one in so many of them.
+data Round { name_size: Int, keeps_one_in: Int }
+
+fn play(edit app: Peer, allowance: Int, rounds: [Round]) {
+  var count = 0
+  for Round { name_size, keeps_one_in } in rounds {
+    var names = List<Text>(), dropped = List<Text>()
+    for i in 0..allowance - count {
+      name = "{name_size.zero_pad(4)}{i.zero_pad(6)}" + "x".repeat(name_size - 10)
+      if i % keeps_one_in != 0 { dropped.push(name) }
+      names.push(name)
+    }
+
+    for (verb, all, step) in [("watch", names, 1), ("unwatch", dropped, -1)] {
+      for batch in all.chunks(1000) {
+        app.send_each(verb, batch, count, step)
+        count += batch.size * step
+      }
+    }
+  }
+}
+
+// Connects as many apps as are admitted.
+fn admit_all(port: net.Port) -> List<Peer> {
+  var apps = List<Peer>()
+  loop {
+    var app = Peer(port)
+    app.connection.send("ping\n")
+    match app.read_line() {
+      "ok 0" => apps.push(app)
+      "bye full" if not apps.is_empty() => return apps
+      else => panic("an app wasn't admitted")
+    }
+  }
+}
+
+// Every app that's admitted plays the rounds at once.
+fn check_rounds(port: net.Port, allowance: Int, size: Setting, rounds: [Round]) {
+  flags = writers_flags(port) + ["--allowance", "{allowance}"]
+  with_server(port, flags, [memory(size)], () => {
+    var apps = admit_all(port)
+    tasks.each(edit apps, (_, app) => play(edit app, allowance, rounds))
+  })
+}
+
+fn growing(first_size: Int, step: Int, count: Size, keeps_one_in: Int) -> List<Round> {
+  List.filled_by(count, i => Round { name_size: first_size + i * step, keeps_one_in })
+}
+
+fn main() {
+  port = settings.port("PORT") else panic("PORT isn't set")
+
+  // Apart from 1G, each size is the least in which the broker starts.
+  check_rounds(port, 10_000, "36M", growing(128, step: 64, count: 15, keeps_one_in: 40))
+  by_hundreds = growing(100, step: 100, count: 10, keeps_one_in: 20)
+  check_rounds(port, max_allowance, "261M", by_hundreds)
+  check_rounds(port, max_allowance, "1G", by_hundreds)
+}
