@@ -1,5 +1,6 @@
 // No app that the built broker admits runs out of memory, whatever lengths its names have had.
 import net
+import random
 import settings
 import tasks
 import ./harness { Peer, max_allowance, memory, with_server, writers_flags }
@@ -53,10 +54,27 @@ fn growing(first_size: Int, step: Int, count: Size, keeps_one_in: Int) -> List<R
   List.filled_by(count, i => Round { name_size: first_size + i * step, keeps_one_in })
 }
 
+// Sizes from the whole range, close enough to meet any way of rounding them, in a random order.
+fn drawn(seed: Int) -> List<Round> {
+  var rng = random.new(seed), rounds = List<Round>(), name_size = 1024
+  while name_size >= 10 {
+    rounds.push(Round { name_size, keeps_one_in: 10 + rng.below(60_000 / name_size) })
+    name_size -= 1 + rng.below(name_size / 5)
+  }
+
+  rng.shuffle(edit rounds)
+  rounds
+}
+
 fn main() {
   port = settings.port("PORT") else panic("PORT isn't set")
 
-  // Apart from 1G, each size is the least in which the broker starts.
+  // Apart from 128M and 1G, each size is the least in which the broker starts.
+  for seed in 0..3 {
+    check_rounds(port, 10_000, "36M", drawn(seed))
+    check_rounds(port, 3000, "128M", drawn(seed))
+  }
+
   check_rounds(port, 10_000, "36M", growing(128, step: 64, count: 15, keeps_one_in: 40))
   by_hundreds = growing(100, step: 100, count: 10, keeps_one_in: 20)
   check_rounds(port, max_allowance, "261M", by_hundreds)
