@@ -1,7 +1,9 @@
 # Notes
 
 ## Open questions about the spec
-None.
+- Must a batch of any size be answered if its writer reads nothing until it has sent it all? That
+  would take memory without limit, against rule 18. So such a writer has to split a very large
+  batch, or read as it sends, and README.md says so.
 
 ## Rules that must always hold
 1. If I hold a name and someone else changes it, I'm told, however my watches were folded, and in
@@ -30,6 +32,8 @@ None.
 16. A notice is left out as a repeat only if I was sent `stale NAME` while skipping repeats, and
     haven't watched that name since. A `stale-prefix` is never left out.
 17. A broker that has given up an address never answers `ok` to a request that I send after that.
+18. Once I'm admitted, I'm never disconnected for lack of memory, whatever names I and the other
+    clients use.
 
 ## Other rules
 - There's no sign-in. Anyone who can reach an address can cause needless notices, and can take every

@@ -2,6 +2,7 @@
 import ./protocol { Reply, Request }
 import ./scope { Scope, any_matches }
 import ./scope_set { ScopeSet, is_narrowest_fold }
+import ./stored
 
 const max_listed_folds = 100
 const max_remembered = 32
@@ -235,7 +236,7 @@ pub fn Client.answer(edit self, request: Request) -> Reply {
       if not is_on { @remembered.clear() }
     }
     :restate(prefix) => {
-      scope = Scope.prefix(prefix)
+      scope = Scope.prefix(stored.copy_of(prefix))
       @watches.remove_within(scope)
       @restatement = scope
       @restated = proof_only([])
@@ -353,6 +354,6 @@ fn remember(edit names: List<Text>, notices: [Scope]) {
   for notice in notices {
     if notice.is_prefix { continue }
     if names.size == max_remembered { _ = names.remove(0) }
-    names.push(notice.text)
+    names.push(stored.copy_of(notice.text))
   }
 }

@@ -17,7 +17,7 @@ claim never uses Hub except [talk.handle_connection, talk.handle_writer]
 
 // By the count in README.md, one client fits in half of the memory.
 spec fn has_room(memory: Int, limits: Limits) -> Bool {
-  2 * (256 * 1024 + 1312 * (limits.watches + 4 * limits.notices)) <= memory
+  2 * (256 * 1024 + 2048 * (limits.watches + 4 * limits.notices)) <= memory
 }
 
 // Nothing listens until the memory is known to have room for one client's whole allowance.

@@ -379,9 +379,9 @@ test "a broker that can't listen exits with 1" {
   with_server(() => { expect run_command("--listen 127.0.0.1:8090").exit_code == 1 })
 }
 
-test "a client is counted as about 7 MB at the default allowance, and 140 MB at the largest" {
-  expect 6_500_000 < places.client_memory(Limits { watches: 1000 }) < 7_500_000
-  expect 135_000_000 < places.client_memory(Limits { watches: 100_000 }) < 145_000_000
+test "a client is counted as about 10 MB at the default allowance, and 210 MB at the largest" {
+  expect 10_000_000 < places.client_memory(Limits { watches: 1000 }) < 11_000_000
+  expect 205_000_000 < places.client_memory(Limits { watches: 100_000 }) < 215_000_000
 }
 
 test "a bad line closes the connection" {

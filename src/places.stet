@@ -1,12 +1,13 @@
 // How many connections each address admits, and how long it waits for them.
 import server/listener
 import ./client { Limits }
-import ./protocol { max_line_size }
+import ./stored
 
 const for_writers = 100
 
-// The longest name, with the allocator's rounding and a place in a list.
-const max_scope_memory = max_line_size + 256
+// Its text, and its places in two BlockLists, whose blocks may be three quarters empty. With a
+// margin for the allocator, that comes to 2 KiB.
+const max_scope_memory = stored.max_memory + 688
 
 // What a client is counted as, in bytes, if it uses all of its limits.
 pub fn client_memory(limits: Limits) -> Int {

@@ -2,6 +2,7 @@
 // neighbors, and a binary search finds them.
 import ./block_list { BlockList }
 import ./scope { Scope, any_matches }
+import ./stored
 
 pub type ScopeSet {
   pub readonly scopes: BlockList<Scope> = BlockList.new(),
@@ -142,7 +143,7 @@ pub fn ScopeSet.insert(edit self, scope: Scope) {
   if at > 0 and @scopes.item(at - 1).contains(scope) { return }
   if at < @scopes.size and @scopes.item(at).contains(scope) { return }
   end = @end_of_run(scope, at)
-  @scopes.replace_range(at, end, scope)
+  @scopes.replace_range(at, end, Scope { ..scope, text: stored.copy_of(scope.text) })
   @shared_sizes.replace_range(at, end, 0)
   update_shared_size(@scopes, edit @shared_sizes, at)
   update_shared_size(@scopes, edit @shared_sizes, at + 1)

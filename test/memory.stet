@@ -71,12 +71,12 @@ fn main() {
 
   // Apart from 128M and 1G, each size is the least in which the broker starts.
   for seed in 0..3 {
-    check_rounds(port, 10_000, "36M", drawn(seed))
+    check_rounds(port, 10_000, "56M", drawn(seed))
     check_rounds(port, 3000, "128M", drawn(seed))
   }
 
-  check_rounds(port, 10_000, "36M", growing(128, step: 64, count: 15, keeps_one_in: 40))
+  check_rounds(port, 10_000, "56M", growing(128, step: 64, count: 15, keeps_one_in: 40))
   by_hundreds = growing(100, step: 100, count: 10, keeps_one_in: 20)
-  check_rounds(port, max_allowance, "261M", by_hundreds)
+  check_rounds(port, max_allowance, "407M", by_hundreds)
   check_rounds(port, max_allowance, "1G", by_hundreds)
 }

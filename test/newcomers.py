@@ -108,7 +108,7 @@ def check_places(allowance, memory):
     assert from_many == from_one, f"{from_many} apps got in where {from_one} fit"
 
 
-for setting in [(1, "16M"), (1000, "64M"), (1000, "1G"), (100_000, "1G"), (1, "8G"), (1, "0")]:
+for setting in [(1, "17M"), (1000, "64M"), (1000, "1G"), (100_000, "1G"), (1, "8G"), (1, "0")]:
     check_places(*setting)
 
 with broker(10_000, least_memory(10_000)):

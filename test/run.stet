@@ -44,7 +44,7 @@ fn check_slow_client(port: net.Port) {
   if not held.is_empty() { panic("a slow client missed a notice") }
 }
 
-// Half of 1 GiB has room for three clients at the largest allowance.
+// Half of 1,300 MiB has room for three clients at the largest allowance.
 fn check_full(port: net.Port) {
   var apps = List.filled_by(3, _ => Peer(port))
   for edit app in apps { _ = app.ask("watch a") }
@@ -250,39 +250,39 @@ fn main() {
   })
 
   largest: List<Text> = ["--allowance", "{max_allowance}"]
-  with_server(port, largest, [memory("1G")], () => check_full(port))
+  with_server(port, largest, [memory("1300M")], () => check_full(port))
   with_server(port, largest, [memory("1G")], () => check_fold_time(port))
 
   both = largest + writers_flags(port)
-  var remaining = with_server(port, both, [memory("1G")], () => check_writers(port))
+  var remaining = with_server(port, both, [memory("1300M")], () => check_writers(port))
   for edit peer in remaining { peer.expect_line("bye shutdown") }
 
   // There's room for fewer apps than writers, for as many, and for more.
-  check_places_in(port, "16M", allowance, app_count: 1)
-  check_places_in(port, "261M", max_allowance, app_count: 1)
-  check_places_in(port, "1G", max_allowance, app_count: 3)
-  check_places_in(port, "1G", allowance, app_count: 78)
-  check_places_in(port, "1310M", allowance, app_count: 100)
-  check_places_in(port, "1320M", allowance, app_count: 101)
-  check_places_in(port, "2G", 1, app_count: 194)
+  check_places_in(port, "21M", allowance, app_count: 1)
+  check_places_in(port, "407M", max_allowance, app_count: 1)
+  check_places_in(port, "1G", max_allowance, app_count: 2)
+  check_places_in(port, "1G", allowance, app_count: 51)
+  check_places_in(port, "2004M", allowance, app_count: 100)
+  check_places_in(port, "2024M", allowance, app_count: 101)
+  check_places_in(port, "2G", 1, app_count: 126)
 
   fewest_files = exec.ResourceLimit { resource: :files, soft: 320, hard: 320 }
   with_server(port, writers_flags(port), [memory("2G")], limits: [fewest_files], () => {
     check_places(port, app_count: 100, are_apps_first: true)
   })
 
-  // The largest allowance just fits in 261 MiB, and 2,193 in the least memory that Stet allows.
-  with_server(port, largest, [memory("261M")], () => check_whole_allowance(port, max_allowance))
-  check_refused(port, largest, memory("260M"))
-  with_server(port, ["--allowance", "2193"], [memory("16M")], () => {
-    check_whole_allowance(port, 2193)
+  // The largest allowance just fits in 407 MiB, and 2,272 in 25 MiB.
+  with_server(port, largest, [memory("407M")], () => check_whole_allowance(port, max_allowance))
+  check_refused(port, largest, memory("406M"))
+  with_server(port, ["--allowance", "2272"], [memory("25M")], () => {
+    check_whole_allowance(port, 2272)
   })
 
-  with_server(port, ["--allowance", "2193"], [memory("16M")], () => {
-    check_longest_listing(port, 2193)
+  with_server(port, ["--allowance", "2272"], [memory("25M")], () => {
+    check_longest_listing(port, 2272)
   })
 
-  check_refused(port, ["--allowance", "2194"], memory("16M"))
+  check_refused(port, ["--allowance", "2273"], memory("25M"))
 
   check_refused(port, largest, memory("100M"))
   check_refused(port, largest, memory("160M"))
