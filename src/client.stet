@@ -1,7 +1,7 @@
 // What the broker knows about one client, and the rules for what that client is told.
 import ./protocol { Reply, Request }
 import ./scope { Scope, any_matches }
-import ./scope_set { ScopeSet, is_narrowest_fold }
+import ./scope_set { ScopeSet, is_narrowest_fold, narrowest_in_any_order }
 import ./stored
 
 const max_listed_folds = 100
@@ -219,7 +219,11 @@ pub fn Client.answer(edit self, request: Request) -> Reply {
       prove (old @watches).covers(name)
         or every scope in wanted { @watches.scopes.items.has(scope) }
       prove every scope in @watches.scopes.items { wanted.has(scope) }
+      spec unfolded = @watches.scopes.items
       folded = @watches.fold_if_over(@limits.watches)
+      if folded is some(prefix) {
+        proof narrowest_in_any_order(unfolded, wanted, prefix)
+      }
 
       // The client is about to have a new copy, so the next notice for it is no repeat.
       @remembered.retain(other => other != name)

@@ -47,6 +47,18 @@ pub spec fn is_narrowest_fold(scopes: [Scope], prefix: Text) -> Bool {
   }
 }
 
+// Which fold is narrowest doesn't depend on the order of the scopes.
+pub proof fn narrowest_in_any_order(scopes: [Scope], reordered: [Scope], prefix: Text) {
+  require is_narrowest_fold(scopes, prefix)
+  require every scope in scopes { reordered.has(scope) }
+  require every scope in reordered { scopes.has(scope) }
+  claim is_narrowest_fold(reordered, prefix)
+
+  prove every outer: Scope {
+    if has_two_within(reordered, outer) { has_two_within(scopes, outer) }
+  }
+}
+
 spec fn ScopeSet.has_prefix_after(self, prefix: Text, cursor: Str) -> Bool {
   @scopes.items.has(Scope.prefix(prefix)) and (cursor == "" or prefix > cursor)
 }
