@@ -101,10 +101,20 @@ fn BlockList.insert(edit self, at: Int, take item: T) {
 
   @split_if_full(@block_of(at))
   b = @block_of(at)
+  prove every c in 0..b { @starts[c] + @blocks[c].size <= at }
+  prove every c in b + 1..@blocks.size { at < @starts[c] }
   @items = proof_only(@items[..at] + [item] + @items[at..])
   @blocks[b].insert(at - @starts[b], item)
   for edit start in @starts[b + 1..] { start += 1 }
   @size += 1
+  prove every c in 0..b {
+    every i, other in @blocks[c] { identical(other, @items[@starts[c] + i]) }
+  }
+
+  prove every i, other in @blocks[b] { identical(other, @items[@starts[b] + i]) }
+  prove every c in b + 1..@blocks.size {
+    every i, other in @blocks[c] { identical(other, @items[@starts[c] + i]) }
+  }
 }
 
 pub fn BlockList.remove_range(edit self, start: Int, end: Int) {
