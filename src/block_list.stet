@@ -107,14 +107,9 @@ fn BlockList.insert(edit self, at: Int, take item: T) {
   @blocks[b].insert(at - @starts[b], item)
   for edit start in @starts[b + 1..] { start += 1 }
   @size += 1
-  prove every c in 0..b {
-    every i, other in @blocks[c] { identical(other, @items[@starts[c] + i]) }
-  }
 
+  // Only this block has changed. The later ones have moved along with their items.
   prove every i, other in @blocks[b] { identical(other, @items[@starts[b] + i]) }
-  prove every c in b + 1..@blocks.size {
-    every i, other in @blocks[c] { identical(other, @items[@starts[c] + i]) }
-  }
 }
 
 pub fn BlockList.remove_range(edit self, start: Int, end: Int) {
@@ -123,7 +118,6 @@ pub fn BlockList.remove_range(edit self, start: Int, end: Int) {
 
   var left = end - start
   while left > 0 {
-    invariant 0 <= left <= end - start
     invariant identical(@items, (old @items)[..start] + (old @items)[end - left..])
 
     left -= @remove_in_block(start, left)

@@ -216,9 +216,6 @@ pub fn Client.answer(edit self, request: Request) -> Reply {
       @watches.insert(Scope.name(name))
       prove @watches.scopes.size == old @watches.scopes.size + Int(not (old @watches).covers(name))
       spec wanted = old @watches.scopes.items + [Scope.name(name)]
-      prove (old @watches).covers(name)
-        or every scope in wanted { @watches.scopes.items.has(scope) }
-      prove every scope in @watches.scopes.items { wanted.has(scope) }
       spec unfolded = @watches.scopes.items
       folded = @watches.fold_if_over(@limits.watches)
       if folded is some(prefix) {

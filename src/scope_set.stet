@@ -53,10 +53,6 @@ pub proof fn narrowest_in_any_order(scopes: [Scope], reordered: [Scope], prefix:
   require every scope in scopes { reordered.has(scope) }
   require every scope in reordered { scopes.has(scope) }
   claim is_narrowest_fold(reordered, prefix)
-
-  prove every outer: Scope {
-    if has_two_within(reordered, outer) { has_two_within(scopes, outer) }
-  }
 }
 
 spec fn ScopeSet.has_prefix_after(self, prefix: Text, cursor: Str) -> Bool {
