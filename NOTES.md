@@ -51,6 +51,7 @@
 - A folded prefix never ends in the middle of a character.
 - Unwatching a name under a folded watch does nothing, since other names may need that watch.
 - Notices that wait together are sent in byte order, and those that repeat or overlap are merged.
+  The notices for a batch of changes may wait together, even for a client that reads promptly.
 - A name is remembered for `skip-repeats` when its notice is sent, and not while it waits. So of
   notices that wait together, the last 32 in byte order are remembered, and none that was merged or
   folded into a `stale-prefix`.
