@@ -4,50 +4,15 @@ import tasks
 import server/scenarios {
   checkpoint, close, connect_to, day, run_command, send_sigterm, start_command, wait, write_bytes,
 }
+import ./scenes {
+  announce, announce_in_batches, at_each_address, block_writes_to_app, exceed_allowance, flags,
+  receive, send, with_broker, writers_port,
+}
 
 with scenarios
 
-fn with_allowance(allowance: Text, scenario: fn()) {
-  scenarios.run(main, settings: ["--listen", "127.0.0.1:8090", "--allowance", allowance], scenario)
-}
-
-fn with_server(scenario: fn()) { with_allowance("3", scenario) }
-
-const writers_port = 7071
-
-// The same with a writers' address, which the connections in `writers` go to.
-fn with_writers(writers: [Text], allowance: Text = "3", scenario: fn()) {
-  scenarios.run(
-    main,
-    settings: [
-      "--listen",
-      "127.0.0.1:8090",
-      "--writers",
-      "127.0.0.1:7071",
-      "--allowance",
-      allowance,
-    ],
-    () => {
-      for writer in writers { connect_to(writer, writers_port) }
-      scenario()
-    },
-  )
-}
-
-// Runs the scenario on a broker with one address, and again with `connections` at the writers'.
-fn at_each_address(connections: [Text], scenario: fn()) {
-  if each(false, true) { with_writers(connections, scenario) } else { with_server(scenario) }
-}
-
-// Sends text on the named connection, which stays open, and returns what arrives within a second.
-fn send(connection: Str, text: Str) -> Text {
-  write_bytes(connection, text, 1s).bytes().utf8_lossy()
-}
-
-fn receive(connection: Str) -> Text { send(connection, "") }
-
 test "a watch on a name fires once, and only for those who hold it" {
-  with_server(() => {
+  with_broker(() => {
     expect send("app", "watch a\nwatch a\r\nwatch ab\n") == "ok 1\nok 1\nok 2\n"
     expect send("other", "watch b\n") == "ok 1\n"
     expect send("writer", "changed a\n") == "ok 0\n"
@@ -60,7 +25,7 @@ test "a watch on a name fires once, and only for those who hold it" {
 }
 
 test "a changed prefix is one notice, and ends the watches under it" {
-  with_server(() => {
+  with_broker(() => {
     expect send("app", "watch user:1\nwatch user:2\nwatch cart:1\n") == "ok 1\nok 2\nok 3\n"
     expect send("writer", "changed-prefix user:\nchanged-prefix item:\n") == "ok 0\nok 0\n"
     expect send("app", "ping\n") == "stale-prefix user:\nok 1\n"
@@ -68,19 +33,13 @@ test "a changed prefix is one notice, and ends the watches under it" {
 }
 
 test "a writer hears its own change before the answer" {
-  with_server(() => {
+  with_broker(() => {
     expect send("app", "watch a\nchanged a\n") == "ok 1\nstale a\nok 0\n"
   })
 }
 
-// Leaves the client with two names, and a prefix that stands for user:10 and user:11.
-fn exceed_allowance(connection: Str) {
-  expect send(connection, "watch user:10\nwatch user:11\nwatch cart:1\n") == "ok 1\nok 2\nok 3\n"
-  expect send(connection, "watch cart:2\n") == "folded user:1\nok 3\n"
-}
-
 test "a folded watch fires for each name under it, and for no other" {
-  with_server(() => {
+  with_broker(() => {
     exceed_allowance("app")
     for name in ["user:10", "user:19", "user:10", "user:11"] {
       expect send("writer", "changed {name}\n") == "ok 0\n"
@@ -93,7 +52,7 @@ test "a folded watch fires for each name under it, and for no other" {
 }
 
 test "a folded watch ends only when all of its prefix changes" {
-  with_server(() => {
+  with_broker(() => {
     exceed_allowance("app")
     expect send("writer", "changed-prefix user:10\n") == "ok 0\n"
     expect send("app", "ping\n") == "stale-prefix user:10\nok 3\n"
@@ -103,7 +62,7 @@ test "a folded watch ends only when all of its prefix changes" {
 }
 
 test "unwatching a name ends its own watch, but not a folded one that others need" {
-  with_server(() => {
+  with_broker(() => {
     exceed_allowance("app")
     expect send("app", "unwatch cart:1\nunwatch user:10\nunwatch user:1\n") == "ok 2\nok 2\nok 2\n"
     expect send("writer", "changed cart:1\nchanged user:11\n") == "ok 0\nok 0\n"
@@ -112,7 +71,7 @@ test "unwatching a name ends its own watch, but not a folded one that others nee
 }
 
 test "unwatching a prefix undoes a fold" {
-  with_server(() => {
+  with_broker(() => {
     exceed_allowance("app")
     expect send("app", "unwatch-prefix user:\nwatch user:10\n") == "ok 2\nok 3\n"
     expect send("writer", "changed user:11\nchanged user:10\n") == "ok 0\nok 0\n"
@@ -121,7 +80,7 @@ test "unwatching a prefix undoes a fold" {
 }
 
 test "a writer that skips its own change still hears the next one from someone else" {
-  with_server(() => {
+  with_broker(() => {
     expect send("other", "watch a\n") == "ok 1\n"
     expect send("app", "skip-own on\nwatch a\n") == "ok 0\nok 1\n"
     expect send("app", "changed a\n") == "ok 1\n"
@@ -132,7 +91,7 @@ test "a writer that skips its own change still hears the next one from someone e
 }
 
 test "skipping covers folded watches, and can be turned off" {
-  with_server(() => {
+  with_broker(() => {
     exceed_allowance("app")
     expect send("app", "skip-own on\nchanged user:10\n") == "ok 3\nok 3\n"
     expect send("app", "skip-own off\nchanged user:10\n") == "ok 3\nstale user:10\nok 3\n"
@@ -140,7 +99,7 @@ test "skipping covers folded watches, and can be turned off" {
 }
 
 test "skipping writers that change a name at once each hear of it exactly once" {
-  with_server(() => {
+  with_broker(() => {
     for i in 0..3 {
       expect send("app-{i}", "skip-own on\nwatch a\n") == "ok 0\nok 1\n"
     }
@@ -154,7 +113,7 @@ test "skipping writers that change a name at once each hear of it exactly once" 
 }
 
 test "writers that change a name at once fire its watch only once" {
-  with_server(() => {
+  with_broker(() => {
     expect send("app", "watch a\n") == "ok 1\n"
     replies = simulate(only: [], () => tasks.map_index(3, i => send("writer-{i}", "changed a\n")))
     expect replies == ["ok 0\n", "ok 0\n", "ok 0\n"]
@@ -163,7 +122,7 @@ test "writers that change a name at once fire its watch only once" {
 }
 
 test "a watch that races with a change either fires after its answer, or stays" {
-  with_server(() => {
+  with_broker(() => {
     (early, _) = simulate(
       only: [],
       () => tasks.all(() => send("app", "watch a\n"), () => send("writer", "changed a\n")),
@@ -174,7 +133,7 @@ test "a watch that races with a change either fires after its answer, or stays" 
 }
 
 test "watches end with their connection" {
-  with_server(() => {
+  with_broker(() => {
     expect send("app", "watch a\n") == "ok 1\n"
     expect send("other", "watch a\n") == "ok 1\n"
     close("app")
@@ -190,7 +149,7 @@ fn client_count() -> Int {
 }
 
 test "a client is removed from the broker however its connection ends" {
-  with_server(() => {
+  with_broker(() => {
     expect send("other", "watch a\n") == "ok 1\n"
     expect send("app", "watch a\n") == "ok 1\n"
     expect client_count() == 2
@@ -210,7 +169,7 @@ test "a client is removed from the broker however its connection ends" {
 }
 
 test "half a line isn't taken for a request when its connection closes" {
-  at_each_address(["writer"], () => {
+  with_broker(writers: at_each_address(["writer"]), () => {
     expect send("app", "watch a\n") == "ok 1\n"
     expect send("writer", "changed a") == ""
     close("writer")
@@ -220,7 +179,7 @@ test "half a line isn't taken for a request when its connection closes" {
 }
 
 test "a client may listen in silence, but not before its first request or within a line" {
-  at_each_address(["silent", "stalled", "writer"], () => {
+  with_broker(writers: at_each_address(["silent", "stalled", "writer"]), () => {
     expect send("app", "watch a\n") == "ok 1\n"
     expect receive("silent") == ""
     expect send("stalled", "ping\nwat") == "ok 0\n"
@@ -233,7 +192,7 @@ test "a client may listen in silence, but not before its first request or within
 }
 
 test "a silence before the first request, or within a line, may last for 60 s" {
-  at_each_address(["app"], () => {
+  with_broker(writers: at_each_address(["app"]), () => {
     (start, reply) = each(("", ""), ("wat", ""), ("ping\nwat", "ok 0\n"))
     expect send("app", start) == reply
     wait(57s)
@@ -244,7 +203,7 @@ test "a silence before the first request, or within a line, may last for 60 s" {
 }
 
 test "a notice doesn't wait for the rest of a request" {
-  with_server(() => {
+  with_broker(() => {
     expect send("app", "watch a\nwat") == "ok 1\n"
     expect send("writer", "changed a\n") == "ok 0\n"
     expect receive("app") == "stale a\n"
@@ -253,12 +212,10 @@ test "a notice doesn't wait for the rest of a request" {
 }
 
 test "a client that stops reading delays no writer, and misses nothing when it resumes" {
-  at_each_address(["writer"], () => {
+  with_broker(writers: at_each_address(["writer"]), () => {
     exceed_allowance("app")
     names = List.filled_by(1500, i => "user:1{i.zero_pad(4)}" + "x".repeat(300))
-    for batch in names.chunks(100) {
-      expect send("writer", batch.map(name => "changed {name}\n").join("")) == "ok 0\n".repeat(100)
-    }
+    announce_in_batches(names, batch_size: 100)
 
     heard = receive("app")
     exact = Set.of(heard.lines().filter_map(line => Text(try line.strip_prefix("stale "))))
@@ -269,19 +226,8 @@ test "a client that stops reading delays no writer, and misses nothing when it r
   })
 }
 
-// Announces more changes to the app's names than its socket can hold, and returns those names.
-fn block_writes_to_app() -> List<Text> {
-  exceed_allowance("app")
-  names = List.filled_by(200, i => "user:1{i.zero_pad(3)}" + "x".repeat(1000))
-  for batch in names.chunks(50) {
-    expect send("writer", batch.map(name => "changed {name}\n").join("")) == "ok 0\n".repeat(50)
-  }
-
-  names
-}
-
 test "a client may stop reading for less than 60 s" {
-  with_server(() => {
+  with_broker(() => {
     names = block_writes_to_app()
     wait(58s)
     expect receive("app") == names.map(name => "stale {name}\n").join("")
@@ -290,7 +236,7 @@ test "a client may stop reading for less than 60 s" {
 }
 
 test "a client is disconnected and removed once a write to it has been blocked for 60 s" {
-  with_server(() => {
+  with_broker(() => {
     _ = block_writes_to_app()
     wait(58s)
     expect client_count() == 2
@@ -347,7 +293,7 @@ test "a client has 60 s for its first request, even if the broker is full" {
 }
 
 test "each verb takes the longest name, even with CR LF" {
-  with_server(() => {
+  with_broker(() => {
     name = "é".repeat(512)
     for verb in ["unwatch", "unwatch-prefix"] {
       expect send("app", "watch {name}\r\n{verb} {name}\r\n") == "ok 1\nok 0\n"
@@ -360,7 +306,7 @@ test "each verb takes the longest name, even with CR LF" {
 }
 
 test "the allowance is 1,000 by default" {
-  scenarios.run(main, settings: ["--listen", "127.0.0.1:8090"], () => {
+  with_broker(allowance: none, () => {
     requests = List.filled_by(1000, i => "watch {i.zero_pad(3)}\n").join("")
     expect send("app", requests) == List.filled_by(1000, i => "ok {i + 1}\n").join("")
     expect send("app", "watch x\n") == "folded 00\nok 992\n"
@@ -370,13 +316,13 @@ test "the allowance is 1,000 by default" {
 test "an allowance is from 1 to 100,000" {
   scenarios.run(main, autostart: false, () => {
     (allowance, exit_code) = each((0, 2), (1, none), (100_000, none), (100_001, 2))
-    server = start_command("--listen 127.0.0.1:8090 --allowance {allowance}")
+    server = start_broker(flags(allowance))
     expect server.wait_for_exit(1s) == exit_code
   })
 }
 
 test "a broker that can't listen exits with 1" {
-  with_server(() => { expect run_command("--listen 127.0.0.1:8090").exit_code == 1 })
+  with_broker(() => { expect run_command(flags().join(" ")).exit_code == 1 })
 }
 
 test "a client is counted as about 10 MB at the default allowance, and 210 MB at the largest" {
@@ -385,7 +331,7 @@ test "a client is counted as about 10 MB at the default allowance, and 210 MB at
 }
 
 test "a bad line closes the connection" {
-  at_each_address(["app"], () => {
+  with_broker(writers: at_each_address(["app"]), () => {
     line = each("eat pears", "watch " + "a".repeat(1025), "a".repeat(5000))
     reply = write_bytes("app", "ping\n{line}\nping\n", 1s)
     expect reply.bytes() == "ok 0\nbye bad-request\n"
@@ -394,7 +340,7 @@ test "a bad line closes the connection" {
 }
 
 test "a shutdown tells an idle client, and doesn't wait for it" {
-  at_each_address(["app"], () => {
+  with_broker(writers: at_each_address(["app"]), () => {
     expect send("app", "ping\n") == "ok 0\n"
     since = checkpoint()
     send_sigterm()
@@ -405,15 +351,16 @@ test "a shutdown tells an idle client, and doesn't wait for it" {
   })
 }
 
-fn start_broker() -> scenarios.HostProcess {
-  server = start_command("--listen 127.0.0.1:8090 --writers 127.0.0.1:7071 --allowance 3")
+// For a test that has to see the process itself.
+fn start_broker(words: [Text]) -> scenarios.HostProcess {
+  server = start_command(words.join(" "))
   wait(100ms)
   server
 }
 
 test "a change that's sent to the old broker in a restart is refused, and heard once it's resent" {
   scenarios.run(main, autostart: false, () => {
-    old_broker = start_broker()
+    old_broker = start_broker(flags(has_writers: true))
     connect_to("writer", writers_port)
     expect send("writer", "ping\n") == "ok 0\n"
     expect send("app", "watch user:2\n") == "ok 1\n"
@@ -421,7 +368,7 @@ test "a change that's sent to the old broker in a restart is refused, and heard 
     old_broker.signal(:term)
     wait(1s)
 
-    _ = start_broker()
+    _ = start_broker(flags(has_writers: true))
     expect send("new app", "watch user:1\n") == "ok 1\n"
     expect send("writer", "changed user:1\n") == "bye shutdown\n"
     expect send("app", "ping\n") == "bye shutdown\n"
@@ -435,7 +382,7 @@ test "a change that's sent to the old broker in a restart is refused, and heard 
 
 test "no request gets ok during a shutdown, whatever holds it up" {
   scenarios.run(main, autostart: false, () => {
-    server = start_broker()
+    server = start_broker(flags(has_writers: true))
     connect_to("late", each(scenarios.port, writers_port))
     (start, rest) = each(
       ("", "ping\n"),
@@ -456,7 +403,7 @@ test "no request gets ok during a shutdown, whatever holds it up" {
 }
 
 test "a change at the writers' address reaches folded watches, and apps that skip their own" {
-  with_writers(["writer"], () => {
+  with_broker(writers: ["writer"], () => {
     exceed_allowance("app")
     expect send("app", "skip-own on\n") == "ok 3\n"
     expect send("other", "watch b\n") == "ok 1\n"
@@ -471,7 +418,7 @@ test "a change at the writers' address reaches folded watches, and apps that ski
 }
 
 test "any other request at the writers' address closes the connection, and does nothing" {
-  with_writers(["writer"], () => {
+  with_broker(writers: ["writer"], () => {
     expect send("app", "watch a\n") == "ok 1\n"
     line = each(
       "watch a",
@@ -493,7 +440,7 @@ test "any other request at the writers' address closes the connection, and does 
 }
 
 test "writers at both addresses that change a name at once fire its watch only once" {
-  with_writers(["writer-0", "writer-1"], () => {
+  with_broker(writers: ["writer-0", "writer-1"], () => {
     expect send("app", "watch a\n") == "ok 1\n"
     replies = simulate(only: [], () => tasks.map_index(3, i => send("writer-{i}", "changed a\n")))
     expect replies == ["ok 0\n", "ok 0\n", "ok 0\n"]
@@ -503,24 +450,25 @@ test "writers at both addresses that change a name at once fire its watch only o
 
 test "the broker prints each address once it's ready" {
   scenarios.run(main, autostart: false, () => {
-    alone = start_command("--listen 127.0.0.1:7072")
-    both = start_command("--listen 127.0.0.1:8090 --writers 127.0.0.1:7071")
+    alone = start_broker(["--listen", "127.0.0.1:7072"])
+    both = start_broker(flags(has_writers: true))
     wait(1s)
     expect alone.stdout() == "listening on 127.0.0.1:7072\n"
     expect both.stdout().lines().sorted()
-      == ["listening on 127.0.0.1:8090", "writers on 127.0.0.1:7071"]
+      == ["listening on 127.0.0.1:{scenarios.port}", "writers on 127.0.0.1:{writers_port}"]
   })
 }
 
 test "a broker that can't listen at one of its two addresses exits with 1" {
-  with_server(() => {
-    (listen, writers) = each((7071, 8090), (8090, 7071), (7071, 7071))
+  with_broker(() => {
+    (taken, free) = (scenarios.port, writers_port)
+    (listen, writers) = each((free, taken), (taken, free), (free, free))
     expect run_command("--listen 127.0.0.1:{listen} --writers 127.0.0.1:{writers}").exit_code == 1
   })
 }
 
 test "a writer may stay silent between requests" {
-  at_each_address(["writer"], () => {
+  with_broker(writers: at_each_address(["writer"]), () => {
     expect send("writer", each("ping\n", "changed a\n")) == "ok 0\n"
     wait(day * 400)
     expect send("writer", "changed a\n") == "ok 0\n"
@@ -528,7 +476,7 @@ test "a writer may stay silent between requests" {
 }
 
 test "a writer may announce the longest name, even with CR LF, but no longer one" {
-  at_each_address(["writer"], () => {
+  with_broker(writers: at_each_address(["writer"]), () => {
     name = "é".repeat(512)
     (verb, notice) = each(("changed", "stale"), ("changed-prefix", "stale-prefix"))
     expect send("app", "watch {name}\n") == "ok 1\n"
@@ -538,7 +486,7 @@ test "a writer may announce the longest name, even with CR LF, but no longer one
 }
 
 test "a connection that begins with an HTTP request line is closed with no goodbye" {
-  at_each_address(["browser"], () => {
+  with_broker(writers: at_each_address(["browser"]), () => {
     expect send("app", "watch a\n") == "ok 1\n"
     reply = write_bytes("browser", "POST / HTTP/1.1\r\n\r\nchanged a\n", 1s)
     expect reply.bytes() == ""
@@ -558,7 +506,7 @@ fn ping_from(source: Str, edit sockets: List<net.Conn>, port: net.Port = writers
 }
 
 test "the writers' address has exactly 100 places, wherever the writers come from" {
-  with_writers([], () => {
+  with_broker(writers: [], () => {
     source = each("10.1.2.3", "93.184.216.34")
     var sockets = List<net.Conn>()
     replies = List.filled_by(100, _ => ping_from(source, edit sockets) catch _ { "" })
@@ -571,8 +519,10 @@ test "a full broker turns a newcomer away, whatever its IP address" {
   scenarios.run(main_with_two_places, () => {
     network = each("10.1.2", "93.184.216")
     var sockets = List<net.Conn>()
-    replies =
-      List.filled_by(3, i => ping_from("{network}.{i + 1}", edit sockets, 8090) catch _ { "" })
+    replies = List.filled_by(
+      3,
+      i => ping_from("{network}.{i + 1}", edit sockets, scenarios.port) catch _ { "" },
+    )
     expect replies == ["ok 0", "ok 0", "bye full"]
   })
 }
@@ -583,7 +533,7 @@ fn fold_lines(start: Int, end: Int) -> Text {
 }
 
 test "folds are listed 100 at a time, from strictly after any prefix" {
-  with_allowance("150", () => {
+  with_broker(allowance: 150, () => {
     requests = List.filled_by(150, i => "watch k{i.zero_pad(3)}a\nwatch k{i.zero_pad(3)}b\n")
     expect send("app", requests.join("")).ends_with("folded k149\nok 150\n")
     expect send("app", "list-folds\n") == fold_lines(0, 100) + "ok 150\n"
@@ -595,16 +545,11 @@ test "folds are listed 100 at a time, from strictly after any prefix" {
 }
 
 test "a fold of everything is listed with its space, even after an empty prefix" {
-  with_allowance("1", () => {
+  with_broker(allowance: 1, () => {
     expect send("app", "watch a\nwatch b\n") == "ok 1\nfolded \nok 1\n"
     expect send("app", each("list-folds\n", "list-folds \n")) == "has-fold \nok 1\n"
     expect send("app", "list-folds a\n") == "ok 1\n"
   })
-}
-
-// Announces changes at the writers' address.
-fn announce(requests: [Text]) {
-  for request in requests { expect send("writer", "{request}\n") == "ok 0\n" }
 }
 
 fn narrow_a_fold() {
@@ -662,7 +607,7 @@ fn restate_under_a_wider_fold() {
 }
 
 test "an app restates its watches several times on one connection, and misses no change" {
-  with_writers(["writer"], () => {
+  with_broker(writers: ["writer"], () => {
     narrow_a_fold()
     hear_each_change_once_while_restating()
     keep_restating_through_changes_and_unwatches()
@@ -672,7 +617,7 @@ test "an app restates its watches several times on one connection, and misses no
 }
 
 test "a restate or a restate-end that's out of turn or malformed closes the connection" {
-  with_server(() => {
+  with_broker(() => {
     (earlier, line) = each(
       ("", "restate-end"),
       ("restate user:\nrestate-end\n", "restate-end"),
@@ -693,7 +638,7 @@ fn send_after(delay: Duration, connection: Str, line: Str) -> Text {
 }
 
 test "a change that races with a restatement of a held name is heard exactly once" {
-  at_each_address(["writer"], () => {
+  with_broker(writers: at_each_address(["writer"]), () => {
     exceed_allowance("app")
     delay = 1s * each(1..=4)  // The change comes along with one of the requests, or after them all.
     (replies, _) = simulate(
@@ -719,7 +664,7 @@ test "a change that races with a restatement of a held name is heard exactly onc
 }
 
 test "a restatement has no time limit, affects no other client, and ends with its connection" {
-  with_server(() => {
+  with_broker(() => {
     expect send("other", "watch user:1\n") == "ok 1\n"
     expect send("app", "restate user:\n") == "ok 0\n"
     expect send("other", "restate cart:\nrestate-end\n") == "ok 1\nok 1\n"
@@ -736,14 +681,11 @@ test "a restatement has no time limit, affects no other client, and ends with it
 }
 
 test "a client that stops reading while it restates misses nothing, under the prefix or outside" {
-  with_server(() => {
+  with_broker(() => {
     expect send("app", "watch cart:1\nrestate user:\n") == "ok 1\nok 1\n"
     var names = List.filled_by(1500, i => "user:{i.zero_pad(4)}" + "x".repeat(300))
     names.insert(750, "cart:1")
-    for batch in names.chunks(100) {
-      replies = send("writer", batch.map(name => "changed {name}\n").join(""))
-      expect replies == "ok 0\n".repeat(batch.size)
-    }
+    announce_in_batches(names, batch_size: 100)
 
     heard = send("app", "restate-end\n")
     exact = Set.of(heard.lines().filter_map(line => Text(try line.strip_prefix("stale "))))
@@ -754,7 +696,7 @@ test "a client that stops reading while it restates misses nothing, under the pr
 }
 
 test "the longest prefix can be restated, and listed after, even with CR LF" {
-  with_server(() => {
+  with_broker(() => {
     name = "é".repeat(512)
     expect send("app", "restate {name}\r\nlist-folds {name}\r\n") == "ok 0\nok 0\n"
     announce(["changed {name}"])
@@ -817,7 +759,7 @@ fn skip_repeats_beside_own_changes_and_a_restatement() {
 }
 
 test "an app that skips repeats hears of a busy name once, and another app hears every change" {
-  with_writers(["writer"], allowance: "2", () => {
+  with_broker(allowance: 2, writers: ["writer"], () => {
     hear_a_busy_name_once()
     keep_a_name_through_other_requests_and_prefixes()
     turn_skipping_off_and_on()
@@ -827,7 +769,7 @@ test "an app that skips repeats hears of a busy name once, and another app hears
 }
 
 test "an app that watches a remembered name again hears its next change" {
-  with_writers(["writer"], allowance: "2", () => {
+  with_broker(allowance: 2, writers: ["writer"], () => {
     hear_a_busy_name_once()
     expect_told("changed user:16", is_told: true)
     expect send("app", "watch user:15\n") == "ok 2\n"
@@ -843,7 +785,7 @@ test "an app that watches a remembered name again hears its next change" {
 }
 
 test "skip-repeats with a missing or unknown argument closes the connection" {
-  with_server(() => {
+  with_broker(() => {
     reply = write_bytes("app", each("skip-repeats\n", "skip-repeats yes\n"), 1s)
     expect reply.bytes() == "bye bad-request\n"
     expect reply.is_closed()
@@ -851,7 +793,7 @@ test "skip-repeats with a missing or unknown argument closes the connection" {
 }
 
 test "writers that change a name at once bring one notice to an app that skips repeats" {
-  with_writers(["writer-0", "writer-1"], () => {
+  with_broker(writers: ["writer-0", "writer-1"], () => {
     exceed_allowance("app")
     expect send("app", "skip-repeats on\n") == "ok 3\n"
     burst = "changed user:15\n".repeat(3)
@@ -862,7 +804,7 @@ test "writers that change a name at once bring one notice to an app that skips r
 }
 
 test "a new watch on a remembered name brings one notice, even if it races with a change" {
-  at_each_address(["writer"], () => {
+  with_broker(writers: at_each_address(["writer"]), () => {
     exceed_allowance("app")
     expect send("app", "skip-repeats on\nchanged user:15\n") == "ok 3\nstale user:15\nok 3\n"
     (early, _) = simulate(
@@ -878,7 +820,7 @@ test "a new watch on a remembered name brings one notice, even if it races with 
 }
 
 test "skipping repeats ends with its connection" {
-  with_server(() => {
+  with_broker(() => {
     expect send("app", "skip-repeats on\nrestate\nchanged a\n") == "ok 0\nok 0\nstale a\nok 0\n"
     close("app")
     expect send("app", "restate\nchanged a\nchanged a\n") == "ok 0\n" + "stale a\nok 0\n".repeat(2)
