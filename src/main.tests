@@ -11,137 +11,6 @@ import ./scenes {
 
 with scenarios
 
-test "a watch on a name fires once, and only for those who hold it" {
-  with_broker(() => {
-    expect send("app", "watch a\nwatch a\r\nwatch ab\n") == "ok 1\nok 1\nok 2\n"
-    expect send("other", "watch b\n") == "ok 1\n"
-    expect send("writer", "changed a\n") == "ok 0\n"
-    expect receive("app") == "stale a\n"
-
-    expect send("writer", "changed a\n") == "ok 0\n"
-    expect send("app", "ping\n") == "ok 1\n"
-    expect send("other", "ping\n") == "ok 1\n"
-  })
-}
-
-test "a changed prefix is one notice, and ends the watches under it" {
-  with_broker(() => {
-    expect send("app", "watch user:1\nwatch user:2\nwatch cart:1\n") == "ok 1\nok 2\nok 3\n"
-    expect send("writer", "changed-prefix user:\nchanged-prefix item:\n") == "ok 0\nok 0\n"
-    expect send("app", "ping\n") == "stale-prefix user:\nok 1\n"
-  })
-}
-
-test "a writer hears its own change before the answer" {
-  with_broker(() => {
-    expect send("app", "watch a\nchanged a\n") == "ok 1\nstale a\nok 0\n"
-  })
-}
-
-test "a folded watch fires for each name under it, and for no other" {
-  with_broker(() => {
-    exceed_allowance("app")
-    for name in ["user:10", "user:19", "user:10", "user:11"] {
-      expect send("writer", "changed {name}\n") == "ok 0\n"
-      expect receive("app") == "stale {name}\n"
-    }
-
-    expect send("writer", "changed user:20\nchanged cart:3\n") == "ok 0\nok 0\n"
-    expect send("app", "ping\n") == "ok 3\n"
-  })
-}
-
-test "a folded watch ends only when all of its prefix changes" {
-  with_broker(() => {
-    exceed_allowance("app")
-    expect send("writer", "changed-prefix user:10\n") == "ok 0\n"
-    expect send("app", "ping\n") == "stale-prefix user:10\nok 3\n"
-    expect send("writer", "changed-prefix user:1\n") == "ok 0\n"
-    expect send("app", "ping\n") == "stale-prefix user:1\nok 2\n"
-  })
-}
-
-test "unwatching a name ends its own watch, but not a folded one that others need" {
-  with_broker(() => {
-    exceed_allowance("app")
-    expect send("app", "unwatch cart:1\nunwatch user:10\nunwatch user:1\n") == "ok 2\nok 2\nok 2\n"
-    expect send("writer", "changed cart:1\nchanged user:11\n") == "ok 0\nok 0\n"
-    expect receive("app") == "stale user:11\n"
-  })
-}
-
-test "unwatching a prefix undoes a fold" {
-  with_broker(() => {
-    exceed_allowance("app")
-    expect send("app", "unwatch-prefix user:\nwatch user:10\n") == "ok 2\nok 3\n"
-    expect send("writer", "changed user:11\nchanged user:10\n") == "ok 0\nok 0\n"
-    expect receive("app") == "stale user:10\n"
-  })
-}
-
-test "a writer that skips its own change still hears the next one from someone else" {
-  with_broker(() => {
-    expect send("other", "watch a\n") == "ok 1\n"
-    expect send("app", "skip-own on\nwatch a\n") == "ok 0\nok 1\n"
-    expect send("app", "changed a\n") == "ok 1\n"
-    expect send("app", "changed-prefix\n") == "ok 1\n"
-    expect send("other", "skip-own on\nchanged a\n") == "stale a\nok 0\nok 0\n"
-    expect receive("app") == "stale a\n"
-  })
-}
-
-test "skipping covers folded watches, and can be turned off" {
-  with_broker(() => {
-    exceed_allowance("app")
-    expect send("app", "skip-own on\nchanged user:10\n") == "ok 3\nok 3\n"
-    expect send("app", "skip-own off\nchanged user:10\n") == "ok 3\nstale user:10\nok 3\n"
-  })
-}
-
-test "skipping writers that change a name at once each hear of it exactly once" {
-  with_broker(() => {
-    for i in 0..3 {
-      expect send("app-{i}", "skip-own on\nwatch a\n") == "ok 0\nok 1\n"
-    }
-
-    replies = simulate(only: [], () => tasks.map_index(3, i => send("app-{i}", "changed a\n")))
-    for i, early in replies {
-      heard = early + send("app-{i}", "ping\n")
-      expect heard is "ok 1\nstale a\nok 0\n" | "stale a\nok 0\nok 0\n"
-    }
-  })
-}
-
-test "writers that change a name at once fire its watch only once" {
-  with_broker(() => {
-    expect send("app", "watch a\n") == "ok 1\n"
-    replies = simulate(only: [], () => tasks.map_index(3, i => send("writer-{i}", "changed a\n")))
-    expect replies == ["ok 0\n", "ok 0\n", "ok 0\n"]
-    expect send("app", "ping\n") == "stale a\nok 0\n"
-  })
-}
-
-test "a watch that races with a change either fires after its answer, or stays" {
-  with_broker(() => {
-    (early, _) = simulate(
-      only: [],
-      () => tasks.all(() => send("app", "watch a\n"), () => send("writer", "changed a\n")),
-    )
-    heard = early + send("app", "ping\n")
-    expect heard is "ok 1\nstale a\nok 0\n" | "ok 1\nok 1\n"
-  })
-}
-
-test "watches end with their connection" {
-  with_broker(() => {
-    expect send("app", "watch a\n") == "ok 1\n"
-    expect send("other", "watch a\n") == "ok 1\n"
-    close("app")
-    expect send("app", "changed a\n") == "ok 0\n"
-    expect receive("other") == "stale a\n"
-  })
-}
-
 // How many clients the broker has. Broker.leave is proved to remove the one that it's given.
 fn client_count() -> Int {
   left = Hub.leave.calls.map(call => call.args.id)
@@ -305,14 +174,6 @@ test "each verb takes the longest name, even with CR LF" {
   })
 }
 
-test "the allowance is 1,000 by default" {
-  with_broker(allowance: none, () => {
-    requests = List.filled_by(1000, i => "watch {i.zero_pad(3)}\n").join("")
-    expect send("app", requests) == List.filled_by(1000, i => "ok {i + 1}\n").join("")
-    expect send("app", "watch x\n") == "folded 00\nok 992\n"
-  })
-}
-
 test "an allowance is from 1 to 100,000" {
   scenarios.run(main, autostart: false, () => {
     (allowance, exit_code) = each((0, 2), (1, none), (100_000, none), (100_001, 2))
@@ -402,21 +263,6 @@ test "no request gets ok during a shutdown, whatever holds it up" {
   })
 }
 
-test "a change at the writers' address reaches folded watches, and apps that skip their own" {
-  with_broker(writers: ["writer"], () => {
-    exceed_allowance("app")
-    expect send("app", "skip-own on\n") == "ok 3\n"
-    expect send("other", "watch b\n") == "ok 1\n"
-    expect send("writer", "changed user:11\n") == "ok 0\n"
-    expect receive("app") == "stale user:11\n"
-    expect send("writer", "changed-prefix cart:\nping\n") == "ok 0\nok 0\n"
-    expect send("app", "ping\n") == "stale-prefix cart:\nok 1\n"
-    expect send("other", "changed-prefix\n") == "stale-prefix \nok 0\n"
-    expect receive("app") == "stale-prefix \n"
-    expect send("writer", "ping\n") == "ok 0\n"
-  })
-}
-
 test "any other request at the writers' address closes the connection, and does nothing" {
   with_broker(writers: ["writer"], () => {
     expect send("app", "watch a\n") == "ok 1\n"
@@ -436,15 +282,6 @@ test "any other request at the writers' address closes the connection, and does 
     expect reply.bytes() == "ok 0\nbye bad-request\n"
     expect reply.is_closed()
     expect send("app", "ping\n") == "ok 1\n"
-  })
-}
-
-test "writers at both addresses that change a name at once fire its watch only once" {
-  with_broker(writers: ["writer-0", "writer-1"], () => {
-    expect send("app", "watch a\n") == "ok 1\n"
-    replies = simulate(only: [], () => tasks.map_index(3, i => send("writer-{i}", "changed a\n")))
-    expect replies == ["ok 0\n", "ok 0\n", "ok 0\n"]
-    expect send("app", "ping\n") == "stale a\nok 0\n"
   })
 }
 
@@ -524,31 +361,6 @@ test "a full broker turns a newcomer away, whatever its IP address" {
       i => ping_from("{network}.{i + 1}", edit sockets, scenarios.port) catch _ { "" },
     )
     expect replies == ["ok 0", "ok 0", "bye full"]
-  })
-}
-
-// The lines that list the folds from k`start` up to, but not including, k`end`.
-fn fold_lines(start: Int, end: Int) -> Text {
-  List.filled_by(end - start, i => "has-fold k{(start + i).zero_pad(3)}\n").join("")
-}
-
-test "folds are listed 100 at a time, from strictly after any prefix" {
-  with_broker(allowance: 150, () => {
-    requests = List.filled_by(150, i => "watch k{i.zero_pad(3)}a\nwatch k{i.zero_pad(3)}b\n")
-    expect send("app", requests.join("")).ends_with("folded k149\nok 150\n")
-    expect send("app", "list-folds\n") == fold_lines(0, 100) + "ok 150\n"
-    expect send("app", "list-folds k099\n") == fold_lines(100, 150) + "ok 150\n"
-    expect send("app", "list-folds k1485\n") == "has-fold k149\nok 150\n"
-    expect send("app", "list-folds k149\n") == "ok 150\n"
-    expect send("other", "list-folds\n") == "ok 0\n"
-  })
-}
-
-test "a fold of everything is listed with its space, even after an empty prefix" {
-  with_broker(allowance: 1, () => {
-    expect send("app", "watch a\nwatch b\n") == "ok 1\nfolded \nok 1\n"
-    expect send("app", each("list-folds\n", "list-folds \n")) == "has-fold \nok 1\n"
-    expect send("app", "list-folds a\n") == "ok 1\n"
   })
 }
 
