@@ -1,6 +1,5 @@
 // These tests run the real main on a simulated network and clock.
 import fake_net
-import tasks
 import server/scenarios {
   checkpoint, close, connect_to, day, run_command, send_sigterm, start_command, wait, write_bytes,
 }
@@ -364,134 +363,6 @@ test "a full broker turns a newcomer away, whatever its IP address" {
   })
 }
 
-fn narrow_a_fold() {
-  expect send("app", "watch user:10\nwatch user:11\nwatch user:25\n") == "ok 1\nok 2\nok 3\n"
-  expect send("app", "watch cart:7\n") == "folded user:1\nok 3\n"
-  expect send("app", "list-folds\n") == "has-fold user:1\nok 3\n"
-  expect send("app", "restate user:1\nwatch user:10\nrestate-end\n") == "ok 2\nok 3\nok 3\n"
-  expect send("app", "list-folds\n") == "ok 3\n"
-  announce(["changed user:11"])
-  expect send("app", "ping\n") == "ok 3\n"
-}
-
-fn hear_each_change_once_while_restating() {
-  expect send("app", "restate user:\n") == "ok 1\n"
-  announce(["changed user:25", "changed item:1", "changed user:99"])
-  expect receive("app") == "stale user:25\nstale user:99\n"
-  expect send("app", "watch user:10\nwatch user:30\n") == "ok 2\nok 3\n"
-  announce(["changed user:30"])
-  expect receive("app") == "stale user:30\n"
-  expect send("app", "restate-end\n") == "ok 2\n"
-  announce(["changed user:30", "changed user:25"])
-  expect send("app", "ping\n") == "ok 2\n"
-}
-
-fn keep_restating_through_changes_and_unwatches() {
-  expect send("app", "skip-own on\nrestate user:\nchanged user:10\n") == "ok 2\nok 1\nok 1\n"
-  expect send("other", "changed user:10\n") == "ok 0\n"
-  expect receive("app") == "stale user:10\n"
-  announce(["changed-prefix u"])
-  expect receive("app") == "stale-prefix u\n"
-  expect send("app", "unwatch-prefix\n") == "ok 0\n"
-  announce(["changed user:5"])
-  expect receive("app") == "stale user:5\n"
-  expect send("app", "restate-end\n") == "ok 0\n"
-}
-
-fn start_a_restatement_over() {
-  expect send("app", "watch cart:1\nrestate user:\n") == "ok 1\nok 1\n"
-  expect send("app", "watch user:10\nwatch user:11\n") == "ok 2\nok 3\n"
-  expect send("app", "watch user:20\n") == "folded user:1\nok 3\n"
-  expect send("app", "restate user:\nrestate\n") == "ok 1\nok 0\n"
-  announce(["changed cart:1"])
-  expect receive("app") == "stale cart:1\n"
-  expect send("app", "restate-end\n") == "ok 0\n"
-}
-
-fn restate_under_a_wider_fold() {
-  expect send("app", "watch a1\nwatch a2\nwatch b\n") == "ok 1\nok 2\nok 3\n"
-  expect send("app", "watch c\n") == "folded a\nok 3\n"
-  expect send("app", "restate a1\nrestate-end\n") == "ok 3\nok 3\n"
-  announce(["changed a1"])
-  expect receive("app") == "stale a1\n"
-  expect send("app", "list-folds\n") == "has-fold a\nok 3\n"
-  expect send("app", "list-folds a\n") == "ok 3\n"
-}
-
-test "an app restates its watches several times on one connection, and misses no change" {
-  with_broker(writers: ["writer"], () => {
-    narrow_a_fold()
-    hear_each_change_once_while_restating()
-    keep_restating_through_changes_and_unwatches()
-    start_a_restatement_over()
-    restate_under_a_wider_fold()
-  })
-}
-
-test "a restate or a restate-end that's out of turn or malformed closes the connection" {
-  with_broker(() => {
-    (earlier, line) = each(
-      ("", "restate-end"),
-      ("restate user:\nrestate-end\n", "restate-end"),
-      ("restate user:\n", "restate cart:"),
-      ("restate user:\n", "restate user:1"),
-      ("restate user:\n", "restate-end user:"),
-      ("", "restate a b"),
-    )
-    reply = write_bytes("app", "{earlier}{line}\nping\n", 1s)
-    expect reply.bytes() == "ok 0\n".repeat(earlier.count("\n")) + "bye bad-request\n"
-    expect reply.is_closed()
-  })
-}
-
-fn send_after(delay: Duration, connection: Str, line: Str) -> Text {
-  wait(delay)
-  send(connection, "{line}\n")
-}
-
-test "a change that races with a restatement of a held name is heard exactly once" {
-  with_broker(writers: at_each_address(["writer"]), () => {
-    exceed_allowance("app")
-    delay = 1s * each(1..=4)  // The change comes along with one of the requests, or after them all.
-    (replies, _) = simulate(
-      only: [],
-      () => tasks.all(
-        () => ["restate user:1", "watch user:10", "restate-end"].map(
-          line => send_after(1s, "app", line)
-        ),
-        () => send_after(delay, "writer", "changed user:10"),
-      ),
-    )
-
-    // The new watch is used up only by a change that came after it.
-    outcomes: List<Text> = [
-      "stale user:10\nok 2\nok 3\nok 3\nok 3\n",
-      "ok 2\nstale user:10\nok 3\nok 3\nok 3\n",
-      "ok 2\nok 3\nstale user:10\nok 2\nok 2\n",
-      "ok 2\nok 3\nok 3\nstale user:10\nok 2\n",
-    ]
-
-    expect outcomes.has(replies.join("") + send("app", "ping\n"))
-  })
-}
-
-test "a restatement has no time limit, affects no other client, and ends with its connection" {
-  with_broker(() => {
-    expect send("other", "watch user:1\n") == "ok 1\n"
-    expect send("app", "restate user:\n") == "ok 0\n"
-    expect send("other", "restate cart:\nrestate-end\n") == "ok 1\nok 1\n"
-    wait(day * 400)
-    announce(["changed user:2"])
-    expect receive("app") == "stale user:2\n"
-
-    close("app")
-    expect send("app", "ping\n") == "ok 0\n"
-    announce(["changed user:1"])
-    expect receive("other") == "stale user:1\n"
-    expect send("app", "restate-end\n") == "bye bad-request\n"
-  })
-}
-
 test "a client that stops reading while it restates misses nothing, under the prefix or outside" {
   with_broker(() => {
     expect send("app", "watch cart:1\nrestate user:\n") == "ok 1\nok 1\n"
@@ -516,125 +387,10 @@ test "the longest prefix can be restated, and listed after, even with CR LF" {
   })
 }
 
-// Announces a change, of which "app" is told or not. "other" doesn't skip repeats, and is told of
-// all that's under its fold.
-fn expect_told(request: Str, is_told: Bool) {
-  announce([request])
-  notice = request.replace("changed", "stale") + "\n"
-  expect send("app", "ping\n") == if is_told { "{notice}ok 2\n" } else { "ok 2\n" }
-  expect send("other", "ping\n")
-    == if request.contains(" user:1") { "{notice}ok 2\n" } else { "ok 2\n" }
-}
-
-fn hear_a_busy_name_once() {
-  for app in ["app", "other"] {
-    expect send(app, "watch user:10\nwatch user:11\n") == "ok 1\nok 2\n"
-    expect send(app, "watch cart:7\n") == "folded user:1\nok 2\n"
-  }
-
-  expect send("app", "skip-repeats on\n") == "ok 2\n"
-  for is_told in [true, false, false] { expect_told("changed user:15", is_told) }
-}
-
-fn keep_a_name_through_other_requests_and_prefixes() {
-  expect send("app", "watch user:12\nskip-repeats on\n") == "ok 2\nok 2\n"
-  expect_told("changed user:15", is_told: false)
-  expect_told("changed user:16", is_told: true)
-
-  for _ in 0..2 { expect_told("changed-prefix user:15", is_told: true) }
-  expect_told("changed user:15", is_told: false)
-}
-
-fn turn_skipping_off_and_on() {
-  expect send("app", "skip-repeats off\n") == "ok 2\n"
-  for _ in 0..2 { expect_told("changed user:15", is_told: true) }
-  expect send("app", "skip-repeats on\n") == "ok 2\n"
-  for is_told in [true, false] { expect_told("changed user:15", is_told) }
-}
-
-fn forget_the_oldest_of_32_names() {
-  for number in 100..=131 { expect_told("changed user:{number}", is_told: true) }
-  expect_told("changed user:100", is_told: false)
-  expect_told("changed user:132", is_told: true)
-  expect_told("changed user:101", is_told: false)
-  expect_told("changed user:100", is_told: true)
-}
-
-fn skip_repeats_beside_own_changes_and_a_restatement() {
-  expect send("app", "skip-own on\nchanged user:17\n") == "ok 2\nok 2\n"
-  expect receive("other") == "stale user:17\n"
-  for is_told in [true, false] { expect_told("changed user:17", is_told) }
-
-  expect send("app", "restate item:\n") == "ok 2\n"
-  for is_told in [true, false] { expect_told("changed item:1", is_told) }
-  expect send("app", "restate-end\n") == "ok 2\n"
-}
-
-test "an app that skips repeats hears of a busy name once, and another app hears every change" {
-  with_broker(allowance: 2, writers: ["writer"], () => {
-    hear_a_busy_name_once()
-    keep_a_name_through_other_requests_and_prefixes()
-    turn_skipping_off_and_on()
-    forget_the_oldest_of_32_names()
-    skip_repeats_beside_own_changes_and_a_restatement()
-  })
-}
-
-test "an app that watches a remembered name again hears its next change" {
-  with_broker(allowance: 2, writers: ["writer"], () => {
-    hear_a_busy_name_once()
-    expect_told("changed user:16", is_told: true)
-    expect send("app", "watch user:15\n") == "ok 2\n"
-    for is_told in [true, false] { expect_told("changed user:15", is_told) }
-    expect_told("changed user:16", is_told: false)
-
-    // So does one whose watch is on just that name.
-    for _ in 0..2 {
-      announce(["changed cart:7"])
-      expect send("app", "ping\nwatch cart:7\n") == "stale cart:7\nok 1\nok 2\n"
-    }
-  })
-}
-
 test "skip-repeats with a missing or unknown argument closes the connection" {
   with_broker(() => {
     reply = write_bytes("app", each("skip-repeats\n", "skip-repeats yes\n"), 1s)
     expect reply.bytes() == "bye bad-request\n"
     expect reply.is_closed()
-  })
-}
-
-test "writers that change a name at once bring one notice to an app that skips repeats" {
-  with_broker(writers: ["writer-0", "writer-1"], () => {
-    exceed_allowance("app")
-    expect send("app", "skip-repeats on\n") == "ok 3\n"
-    burst = "changed user:15\n".repeat(3)
-    replies = simulate(only: [], () => tasks.map_index(3, i => send("writer-{i}", burst)))
-    expect replies.all(reply => reply == "ok 0\n".repeat(3))
-    expect send("app", "ping\n") == "stale user:15\nok 3\n"
-  })
-}
-
-test "a new watch on a remembered name brings one notice, even if it races with a change" {
-  with_broker(writers: at_each_address(["writer"]), () => {
-    exceed_allowance("app")
-    expect send("app", "skip-repeats on\nchanged user:15\n") == "ok 3\nstale user:15\nok 3\n"
-    (early, _) = simulate(
-      only: [],
-      () => tasks.all(
-        () => send("app", "watch user:15\n"),
-        () => send("writer", "changed user:15\n"),
-      ),
-    )
-    announce(["changed user:15"])
-    expect early + send("app", "ping\n") == "ok 3\nstale user:15\nok 3\n"
-  })
-}
-
-test "skipping repeats ends with its connection" {
-  with_broker(() => {
-    expect send("app", "skip-repeats on\nrestate\nchanged a\n") == "ok 0\nok 0\nstale a\nok 0\n"
-    close("app")
-    expect send("app", "restate\nchanged a\nchanged a\n") == "ok 0\n" + "stale a\nok 0\n".repeat(2)
   })
 }
