@@ -1,6 +1,6 @@
 // Scenes of folds: when they're made, what fires and ends them, and how they're listed.
 import server/scenarios
-import ./scenes { exceed_allowance, receive, send, with_broker }
+import ./scenes { announce, exceed_allowance, receive, send, with_broker }
 
 with scenarios
 
@@ -9,6 +9,39 @@ test "the allowance is 1,000 by default" {
     requests = List.filled_by(1000, i => "watch {i.zero_pad(3)}\n").join("")
     expect send("app", requests) == List.filled_by(1000, i => "ok {i + 1}\n").join("")
     expect send("app", "watch x\n") == "folded 00\nok 992\n"
+  })
+}
+
+test "the longest shared prefix is folded, though a shorter one may stand for fewer names" {
+  with_broker(writers: [], () => {
+    for i, name in ["application:session:a", "application:session:b", "u:1000"] {
+      expect send("app", "watch {name}\n") == "ok {i + 1}\n"
+    }
+
+    expect send("app", "watch u:1001\n") == "folded application:session:\nok 3\n"
+  })
+}
+
+test "a name that another starts with becomes a fold, which outlasts a change to that name" {
+  with_broker(allowance: 1, writers: ["writer"], () => {
+    expect send("app", "watch ab\n") == "ok 1\n"
+    expect send("app", "watch abc\n") == "folded ab\nok 1\n"
+    announce(["changed ab"])
+    expect send("app", "ping\n") == "stale ab\nok 1\n"
+    announce(["changed a", "changed abc"])
+    expect send("app", "ping\n") == "stale abc\nok 1\n"
+  })
+}
+
+test "thousands of watches that came in reverse order are folded, ended and listed" {
+  with_broker(allowance: 2000, writers: ["writer"], () => {
+    requests = List.filled_by(2000, i => "watch k{(1999 - i).zero_pad(4)}\n").join("")
+    expect send("app", requests) == List.filled_by(2000, i => "ok {i + 1}\n").join("")
+    expect send("app", "watch z\n") == "folded k000\nok 1992\n"
+    expect send("app", "unwatch-prefix k1\n") == "ok 992\n"
+    announce(["changed k1500", "changed k0999"])
+    expect send("app", "ping\n") == "stale k0999\nok 991\n"
+    expect send("app", "list-folds\n") == "has-fold k000\nok 991\n"
   })
 }
 

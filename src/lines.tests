@@ -1,4 +1,4 @@
-// Scenes of the lines that each address takes or refuses, and of the longest name.
+// Scenes of the lines that each address takes or refuses, and of the names in them.
 import server/scenarios { close, wait, write_bytes }
 import ./scenes { announce, at_each_address, receive, send, with_broker }
 
@@ -10,6 +10,16 @@ test "a bad line closes the connection" {
     reply = write_bytes("app", "ping\n{line}\nping\n", 1s)
     expect reply.bytes() == "ok 0\nbye bad-request\n"
     expect reply.is_closed()
+  })
+}
+
+test "a bad line drops the rest of its batch, but not the changes before it" {
+  with_broker(writers: each(["writer"], List<Text>()), () => {
+    expect send("app", "watch a\nwatch d\n") == "ok 1\nok 2\n"
+    reply = write_bytes("writer", "changed a\nchanged b c\nchanged d\n", 1s)
+    expect reply.bytes() == "ok 0\nbye bad-request\n"
+    expect reply.is_closed()
+    expect send("app", "ping\n") == "stale a\nok 1\n"
   })
 }
 
@@ -60,6 +70,16 @@ test "half a line isn't taken for a request when its connection closes" {
     close("writer")
     wait(1s)
     expect send("app", "ping\n") == "ok 1\n"
+  })
+}
+
+test "names are compared byte for byte, and may hold a no-break space but no mark of direction" {
+  with_broker(writers: ["writer"], () => {
+    expect send("app", "watch caf\u{e9}\n") == "ok 1\n"
+    expect send("app", "watch a\u{a0}b\n") == "ok 2\n"
+    announce(["changed cafe\u{301}", "changed Caf\u{e9}", "changed a\u{a0}b"])
+    expect send("app", "ping\n") == "stale a\u{a0}b\nok 1\n"
+    expect send("other", "watch a\u{200e}b\n") == "bye bad-request\n"
   })
 }
 
