@@ -1,5 +1,6 @@
 // Scenes of clients that leave, stay silent or stop reading.
 import server/scenarios { close, day, wait, write_bytes }
+import /test/told { Told }
 import ./broker { Hub }
 import ./scenes {
   announce_in_batches, at_each_address, block_writes_to_app, exceed_allowance, receive, send,
@@ -82,10 +83,8 @@ test "a client that stops reading delays no writer, and misses nothing when it r
     announce_in_batches(names, batch_size: 100)
 
     heard = receive("app")
-    exact = Set.of(heard.lines().filter_map(line => Text(try line.strip_prefix("stale "))))
-    prefixes = heard.lines().filter_map(line => Text(try line.strip_prefix("stale-prefix ")))
-    expect exact.size + prefixes.size < names.size
-    expect names.all(name => exact.has(name) or prefixes.any(prefix => name.starts_with(prefix)))
+    told = Told(heard.lines())
+    expect heard.count("\n") < names.size and names.all(name => told.covers(name))
     expect send("app", "ping\n") == "ok 3\n"
   })
 }
@@ -98,10 +97,9 @@ test "a client that stops reading while it restates misses nothing, under the pr
     announce_in_batches(names, batch_size: 100)
 
     heard = send("app", "restate-end\n")
-    exact = Set.of(heard.lines().filter_map(line => Text(try line.strip_prefix("stale "))))
-    prefixes = heard.lines().filter_map(line => Text(try line.strip_prefix("stale-prefix ")))
-    expect not prefixes.is_empty() and heard.ends_with("\nok 0\n")
-    expect names.all(name => exact.has(name) or prefixes.any(prefix => name.starts_with(prefix)))
+    told = Told(heard.trim_suffix("ok 0\n").lines())
+    expect heard.contains("stale-prefix ") and heard.ends_with("\nok 0\n")
+    expect names.all(name => told.covers(name))
   })
 }
 

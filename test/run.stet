@@ -9,6 +9,7 @@ import ./harness {
   Peer, allowance, command, expect_full, fill, join, max_allowance, max_name_size, memory,
   with_server, writers_flags, writers_port,
 }
+import ./told { Told }
 
 // Each client holds twice its allowance, and is pushed a notice for its first and last names.
 fn check_many_clients(port: net.Port) {
@@ -32,16 +33,9 @@ fn check_slow_client(port: net.Port) {
   for name in names { _ = app.ask("watch {name}") }
   for name in names { _ = writer.ask("changed {name}") }
 
-  var held = Set.of(names)
-  for line in app.ask("ping") {
-    match line.cut(' ') {
-      ("stale", some(name)) => held.swap_remove(name)
-      ("stale-prefix", some(prefix)) => held.retain(name => not name.starts_with(prefix))
-      else => panic("a line isn't a notice")
-    }
-  }
-
-  if not held.is_empty() { panic("a slow client missed a notice") }
+  var told = Told()
+  for line in app.ask("ping") { told.add(line) }
+  if not names.all(name => told.covers(name)) { panic("a slow client missed a notice") }
 }
 
 // Half of 1,300 MiB has room for three clients at the largest allowance.

@@ -4,6 +4,7 @@ import random
 import settings
 import tasks
 import ./harness { Peer, max_allowance, memory, with_server, writers_flags, writers_port }
+import ./told { Told }
 
 type Order = ascending | descending | shuffled
 
@@ -18,25 +19,11 @@ fn names_in(order: Order) -> List<Text> {
   names
 }
 
-fn has_prefix_of(prefixes: Set<Text>, name: Str) -> Bool {
-  for size in 0..=name.size {
-    if prefixes.has(name[..size]) { return true }
-  }
-
-  false
-}
-
 // Reads notices until they cover all the names.
 fn expect_told(edit app: Peer, names: [Text]) {
-  var exact = Set<Text>(), prefixes = Set<Text>()
+  var told = Told()
   for name in names {
-    while not exact.has(name) and not has_prefix_of(prefixes, name) {
-      match app.read_line().cut(' ') {
-        ("stale", some(text)) => exact.add(text)
-        ("stale-prefix", some(text)) => prefixes.add(text)
-        else => panic("a line isn't a notice")
-      }
-    }
+    while not told.covers(name) { told.add(app.read_line()) }
   }
 }
 
