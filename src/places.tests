@@ -14,7 +14,7 @@ test "a client is counted as about 10 MB at the default allowance, and 210 MB at
 }
 
 // A scene's machine has room for any number of clients, so this stands in for main with room for
-// two. test/run.stet fills the real one.
+// two. test/places.stet fills the real one.
 fn main_with_two_places() -> u8 {
   limits = Limits { watches: 3 }
   with Hub = Broker(limits) {

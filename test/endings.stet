@@ -1,9 +1,22 @@
-// No change that has its `ok` is lost when the built broker restarts, or when a writer closes.
+// The built broker says when it shuts down, and no change that has its `ok` is lost when it
+// restarts, or when a writer closes.
 import exec
 import net
 import settings
 import tasks
 import ./harness { Peer, start_server, with_server, writers_flags, writers_port }
+
+// An app and a writer that are between requests are each told of a shutdown.
+fn check_goodbye(port: net.Port) {
+  var peers = with_server(port, writers_flags(port), [], () => {
+    var app = Peer(port), writer = Peer(writers_port(port))
+    app.exchange("watch user:1", "ok 1")
+    writer.exchange("ping", "ok 0")
+    [app, writer]
+  })
+
+  for edit peer in peers { peer.expect_line("bye shutdown") }
+}
 
 // What a client does to hold a shutdown up.
 type Delay = half_line | stopped_reading
@@ -55,6 +68,7 @@ fn check_half_close(port: net.Port, writer_port: net.Port) {
 
 fn main() {
   port = settings.port("PORT") else panic("PORT isn't set")
+  check_goodbye(port)
   check_restart(port, writers_port(port), :half_line)
   check_restart(port, port, :stopped_reading)
   for writer_port in [port, writers_port(port)] {

@@ -4,7 +4,7 @@ import net
 import unix
 import server/listener
 
-pub const allowance = 1000
+pub const default_allowance = 1000
 pub const max_allowance = 100_000
 pub const max_name_size = 1024
 
@@ -57,7 +57,7 @@ pub fn Peer.ask(edit self, request: Str) -> List<Text> {
   loop {
     line = @read_line()
     if line.strip_prefix("ok ")?.to_int() is some(count) {
-      if count > allowance { panic("a client is over its allowance") }
+      if count > default_allowance { panic("a client is over its allowance") }
       return lines
     }
 
@@ -65,31 +65,12 @@ pub fn Peer.ask(edit self, request: Str) -> List<Text> {
   }
 }
 
+pub fn allowance_flags(allowance: Int) -> List<Text> { ["--allowance", "{allowance}"] }
+
 pub fn writers_port(port: net.Port) -> net.Port { port + 1 }
 
 pub fn writers_flags(port: net.Port) -> List<Text> {
   ["--writers", "127.0.0.1:{writers_port(port)}"]
-}
-
-// Opens `count` connections, which each send the request and get the reply.
-pub fn join(port: net.Port, count: Size, request: Str, reply: Str) -> List<Peer> {
-  List.filled_by(count, _ => {
-    var peer = Peer(port)
-    peer.exchange(request, reply)
-    peer
-  })
-}
-
-pub fn expect_full(port: net.Port) {
-  var newcomer = Peer(port)
-  newcomer.expect_line("bye full")
-}
-
-// Takes every place at an address, and checks that there are exactly `count`.
-pub fn fill(port: net.Port, count: Size) -> List<Peer> {
-  peers = join(port, count, "ping", "ok 0")
-  expect_full(port)
-  peers
 }
 
 pub fn command(port: net.Port, flags: [Text]) -> exec.Command {

@@ -1,21 +1,16 @@
 // Runs the built broker, whose path is in PROGRAM, on real sockets at the port in PORT. It uses the
-// longest names and many clients, fills both addresses in several sizes of memory, and times the
-// largest allowance.
-import exec
+// longest names and many clients, and times the largest allowance.
 import net
 import settings
 import tasks
-import ./harness {
-  Peer, allowance, command, expect_full, fill, join, max_allowance, max_name_size, memory,
-  with_server, writers_flags, writers_port,
-}
+import ./harness { Peer, default_allowance, max_allowance, max_name_size, memory, with_server }
 import ./told { Told }
 
 // Each client holds twice its allowance, and is pushed a notice for its first and last names.
 fn check_many_clients(port: net.Port) {
   var apps = List.filled_by(100, _ => Peer(port)), writer = Peer(port)
   tasks.each(edit apps, (_, app) => {
-    for i in 0..2 * allowance { _ = app.ask("watch user:{i}") }
+    for i in 0..2 * default_allowance { _ = app.ask("watch user:{i}") }
   })
 
   for name in ["user:0", "user:1999"] {
@@ -36,82 +31,6 @@ fn check_slow_client(port: net.Port) {
   var told = Told()
   for line in app.ask("ping") { told.add(line) }
   if not names.all(name => told.covers(name)) { panic("a slow client missed a notice") }
-}
-
-// Half of 1,300 MiB has room for three clients at the largest allowance.
-fn check_full(port: net.Port) {
-  var apps = List.filled_by(3, _ => Peer(port))
-  for edit app in apps { _ = app.ask("watch a") }
-
-  var newcomer = Peer(port)
-  if newcomer.read_line() != "bye full" { panic("a full broker didn't say so") }
-
-  _ = apps[0].ask("changed a")
-  if apps[2].read_line() != "stale a" { panic("a full broker didn't send a notice") }
-}
-
-// Three apps fill the main address, and a writer still gets in. Returns an app and a writer.
-fn check_writers(port: net.Port) -> List<Peer> {
-  var apps = join(port, 3, "watch user:1", "ok 1")
-  expect_full(port)
-  var writer = Peer(writers_port(port))
-  writer.exchange("changed user:1", "ok 0")
-  for edit app in apps { app.expect_line("stale user:1") }
-
-  apps[0].exchange("skip-own on", "ok 0")
-  apps[0].exchange("watch cart:1", "ok 1")
-  apps[0].exchange("watch cart:2", "ok 2")
-  writer.exchange("changed-prefix cart:", "ok 0")
-  apps[0].exchange("ping", "stale-prefix cart:")
-  apps[0].expect_line("ok 0")
-  apps[1].exchange("ping", "ok 0")
-
-  for request in ["watch user:1", "unwatch-prefix user:", "skip-own on"] {
-    var refused = Peer(writers_port(port))
-    refused.exchange(request, "bye bad-request")
-    refused.expect_closed()
-  }
-
-  writer.exchange("ping", "ok 0")
-
-  // A place that's given up can be taken again, at either address.
-  var others = fill(writers_port(port), 99)
-  apps[2].leave()
-  var late_app = Peer(port)
-  late_app.exchange("watch user:2", "ok 1")
-  apps[1].exchange("changed user:2", "ok 0")
-  late_app.expect_line("stale user:2")
-
-  others[0].leave()
-  var late_writer = Peer(writers_port(port))
-  late_writer.exchange("ping", "ok 0")
-  [apps.remove(0), writer]
-}
-
-// Neither address takes the other's places, whichever fills first, and every app hears every
-// writer.
-fn check_places(port: net.Port, app_count: Size, are_apps_first: Bool) {
-  var apps = List<Peer>()
-  if are_apps_first { apps = fill(port, app_count) }
-  var writers = fill(writers_port(port), 100)
-  if not are_apps_first { apps = fill(port, app_count) }
-
-  for i, edit writer in writers {
-    for edit app in apps { app.exchange("watch user:{i}", "ok 1") }
-    writer.exchange("changed user:{i}", "ok 0")
-    for edit app in apps { app.expect_line("stale user:{i}") }
-  }
-}
-
-// `app_count` is how many apps fit in the memory, by the count in README.md.
-fn check_places_in(port: net.Port, size: Setting, watch_count: Int, app_count: Size) {
-  flags: List<Text> = ["--allowance", "{watch_count}"]
-  with_server(port, flags, [memory(size)], () => { _ = fill(port, app_count) })
-
-  both = flags + writers_flags(port)
-  for are_apps_first in [true, false] {
-    with_server(port, both, [memory(size)], () => check_places(port, app_count, are_apps_first))
-  }
 }
 
 fn long_name(number: Int, ending: Str) -> Text {
@@ -225,17 +144,6 @@ fn check_longest_listing(port: net.Port, watch_count: Int) {
   app.exchange("list-folds {cursor}", "ok {watch_count}")
 }
 
-fn check_refused(port: net.Port, flags: [Text], limit: exec.EnvVar) {
-  ran = exec.run(command(port, flags), exec.Start { settings: [limit] }, timeout: 10s) catch _ {
-    panic("a broker ran with an allowance that doesn't fit")
-  }
-
-  if ran.code() != 2 or not ran.unchecked_output.is_empty() { panic("a broker wasn't refused") }
-  if not ran.error.contains("--allowance is too large for the memory") {
-    panic("a broker didn't say why it was refused")
-  }
-}
-
 fn main() {
   port = settings.port("PORT") else panic("PORT isn't set")
   with_server(port, [], [], () => {
@@ -244,44 +152,15 @@ fn main() {
   })
 
   largest: List<Text> = ["--allowance", "{max_allowance}"]
-  with_server(port, largest, [memory("1300M")], () => check_full(port))
   with_server(port, largest, [memory("1G")], () => check_fold_time(port))
-
-  both = largest + writers_flags(port)
-  var remaining = with_server(port, both, [memory("1300M")], () => check_writers(port))
-  for edit peer in remaining { peer.expect_line("bye shutdown") }
-
-  // There's room for fewer apps than writers, for as many, and for more.
-  check_places_in(port, "21M", allowance, app_count: 1)
-  check_places_in(port, "407M", max_allowance, app_count: 1)
-  check_places_in(port, "1G", max_allowance, app_count: 2)
-  check_places_in(port, "1G", allowance, app_count: 51)
-  check_places_in(port, "2004M", allowance, app_count: 100)
-  check_places_in(port, "2024M", allowance, app_count: 101)
-  check_places_in(port, "2G", 1, app_count: 126)
-
-  fewest_files = exec.ResourceLimit { resource: :files, soft: 320, hard: 320 }
-  with_server(port, writers_flags(port), [memory("2G")], limits: [fewest_files], () => {
-    check_places(port, app_count: 100, are_apps_first: true)
-  })
 
   // The largest allowance just fits in 407 MiB, and 2,272 in 25 MiB.
   with_server(port, largest, [memory("407M")], () => check_whole_allowance(port, max_allowance))
-  check_refused(port, largest, memory("406M"))
   with_server(port, ["--allowance", "2272"], [memory("25M")], () => {
     check_whole_allowance(port, 2272)
   })
 
   with_server(port, ["--allowance", "2272"], [memory("25M")], () => {
     check_longest_listing(port, 2272)
-  })
-
-  check_refused(port, ["--allowance", "2273"], memory("25M"))
-
-  check_refused(port, largest, memory("100M"))
-  check_refused(port, largest, memory("160M"))
-  with_server(port, [], [memory("64M")], () => {
-    var app = Peer(port)
-    app.exchange("watch a", "ok 1")
   })
 }
