@@ -39,6 +39,13 @@ pub fn Peer.send_each(edit self, verb: Str, names: [Text], count: Int, step: Int
   for done in 1..=names.size { @expect_line("ok {count + done * step}") }
 }
 
+// The same for more names than are worth sending at once.
+pub fn Peer.send_in_batches(edit self, verb: Str, names: [Text], count: Int, step: Int) {
+  for start in 0..names.size by 1000 {
+    @send_each(verb, names[start..].first_items(1000), count + start * step, step)
+  }
+}
+
 pub fn Peer.expect_closed(edit self) {
   _ = @read_line() catch :closed { return }
   panic("a connection wasn't closed")
@@ -50,14 +57,15 @@ pub fn Peer.leave(edit self) {
   @expect_closed()
 }
 
-// Sends a request, and returns the lines that came before its answer.
-pub fn Peer.ask(edit self, request: Str) -> List<Text> {
+// Sends a request, and returns the lines that came before its answer. That answer may count no more
+// than `max_count` watches.
+pub fn Peer.ask(edit self, request: Str, max_count: Int) -> List<Text> {
   @connection.send("{request}\n")
   var lines = List<Text>()
   loop {
     line = @read_line()
     if line.strip_prefix("ok ")?.to_int() is some(count) {
-      if count > default_allowance { panic("a client is over its allowance") }
+      if count > max_count { panic("a client has too many watches") }
       return lines
     }
 

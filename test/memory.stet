@@ -3,7 +3,10 @@ import net
 import random
 import settings
 import tasks
-import ./harness { Peer, max_allowance, memory, with_server, writers_flags }
+import ./harness {
+  Peer, allowance_flags, max_allowance, max_name_size, memory, with_server, writers_flags,
+}
+import ./long_names { long_name, long_names, remember_long_names }
 
 // An app fills its allowance with names of one size, and then keeps just one in so many of them.
 data Round { name_size: Int, keeps_one_in: Int }
@@ -18,12 +21,9 @@ fn play(edit app: Peer, allowance: Int, rounds: [Round]) {
       names.push(name)
     }
 
-    for (verb, all, step) in [("watch", names, 1), ("unwatch", dropped, -1)] {
-      for batch in all.chunks(1000) {
-        app.send_each(verb, batch, count, step)
-        count += batch.size * step
-      }
-    }
+    app.send_in_batches("watch", names, count, step: 1)
+    app.send_in_batches("unwatch", dropped, count: allowance, step: -1)
+    count = allowance - dropped.size
   }
 }
 
@@ -43,7 +43,7 @@ fn admit_all(port: net.Port) -> List<Peer> {
 
 // Every app that's admitted plays the rounds at once.
 fn check_rounds(port: net.Port, allowance: Int, size: Setting, rounds: [Round]) {
-  flags = writers_flags(port) + ["--allowance", "{allowance}"]
+  flags = writers_flags(port) + allowance_flags(allowance)
   with_server(port, flags, [memory(size)], () => {
     var apps = admit_all(port)
     tasks.each(edit apps, (_, app) => play(edit app, allowance, rounds))
@@ -66,6 +66,46 @@ fn drawn(seed: Int) -> List<Round> {
   rounds
 }
 
+// One client uses all of its allowance on the longest names, and then restates it.
+fn check_whole_allowance(port: net.Port, allowance: Int) {
+  var app = Peer(port)
+  names = long_names(allowance)
+  app.send_in_batches("watch", names, count: 0, step: 1)
+  remember_long_names(edit app, allowance)
+  app.exchange("restate", "ok 0")
+  app.send_in_batches("watch", names, count: 0, step: 1)
+  app.exchange("restate-end", "ok {allowance}")
+  app.exchange("changed-prefix x", "stale-prefix x")
+  app.expect_line("ok 0")
+}
+
+// A client's whole allowance is folds, of the longest size. It lists them while it restates the
+// longest prefix, and the longest names are remembered.
+fn check_longest_listing(port: net.Port, allowance: Int) {
+  var app = Peer(port)
+  prefixes = List.filled_by(allowance, i => "{i.zero_pad(5)}".pad_end(max_name_size - 1, 'x'))
+  for i, prefix in prefixes { app.exchange("watch {prefix}a", "ok {i + 1}") }
+  for prefix in prefixes {
+    app.exchange("watch {prefix}b", "folded {prefix}")
+    app.expect_line("ok {allowance}")
+  }
+
+  remember_long_names(edit app, allowance)
+  app.exchange("restate {long_name(0, "a")}", "ok {allowance}")
+  var cursor = ""
+  for page in prefixes.chunks(100) {
+    app.connection.send("list-folds {cursor}\n")
+    for prefix in page {
+      app.expect_line("has-fold {prefix}")
+      cursor = prefix
+    }
+
+    app.expect_line("ok {allowance}")
+  }
+
+  app.exchange("list-folds {cursor}", "ok {allowance}")
+}
+
 fn main() {
   port = settings.port("PORT") else panic("PORT isn't set")
 
@@ -79,4 +119,13 @@ fn main() {
   by_hundreds = growing(100, step: 100, count: 10, keeps_one_in: 20)
   check_rounds(port, max_allowance, "407M", by_hundreds)
   check_rounds(port, max_allowance, "1G", by_hundreds)
+
+  // The largest allowance just fits in 407 MiB, and 2,272 in 25 MiB.
+  with_server(port, allowance_flags(max_allowance), [memory("407M")], () => {
+    check_whole_allowance(port, max_allowance)
+  })
+
+  flags = allowance_flags(2272)
+  with_server(port, flags, [memory("25M")], () => check_whole_allowance(port, 2272))
+  with_server(port, flags, [memory("25M")], () => check_longest_listing(port, 2272))
 }

@@ -1,9 +1,12 @@
-// Times the built broker as the largest allowance of watches is added and ended, in several orders.
+// Times the built broker as the largest allowance of watches is added, ended, folded and restated.
 import net
 import random
 import settings
 import tasks
-import ./harness { Peer, max_allowance, memory, with_server, writers_flags, writers_port }
+import ./harness {
+  Peer, allowance_flags, max_allowance, memory, with_server, writers_flags, writers_port,
+}
+import ./long_names { long_name, long_names, remember_long_names }
 import ./told { Told }
 
 type Order = ascending | descending | shuffled
@@ -29,7 +32,7 @@ fn expect_told(edit app: Peer, names: [Text]) {
 
 // Skips any notices that are on their way.
 fn expect_no_watches(edit app: Peer) {
-  _ = app.ask("ping")
+  _ = app.ask("ping", max_count: 0)
   app.exchange("ping", "ok 0")
 }
 
@@ -96,13 +99,59 @@ fn check_each_way(port: net.Port, order: Order) {
   }
 }
 
+// Watches 100 names, which each get `reply_size` lines, and returns the time that the quickest
+// took. A busy machine hardly changes that.
+fn time_watches(edit app: Peer, ending: Str, reply_size: Int) -> Duration {
+  var quickest = forever
+  for i in 0..100 {
+    start = Clock.monotonic()
+    app.connection.send("watch {long_name(i, ending)}\n")
+    lines = List.filled_by(reply_size, _ => app.read_line())
+    quickest = min(quickest, Clock.monotonic() - start)
+    if not lines[reply_size - 1].starts_with("ok ") { panic("a watch wasn't answered") }
+  }
+
+  quickest
+}
+
+// A watch that folds shouldn't take much longer than one that fits.
+fn check_fold_time(port: net.Port) {
+  var app = Peer(port)
+  app.send_in_batches("watch", long_names(max_allowance)[100..], count: 0, step: 1)
+  fitting = time_watches(edit app, "a", reply_size: 1)
+  folding = time_watches(edit app, "b", reply_size: 2)
+  if folding > fitting * 15 {
+    Log.line("a watch took {fitting} when it fit, and {folding} when it folded")
+    panic("a fold is too slow")
+  }
+}
+
+// Restating a whole allowance of the longest names costs about what watching them did.
+fn check_restating_time(port: net.Port) {
+  var app = Peer(port)
+  names = long_names(max_allowance)
+  watching = time_batches(edit app, "watch", names, count: 0, step: 1)
+  remember_long_names(edit app, max_allowance)
+  app.exchange("restate", "ok 0")
+  restating = time_batches(edit app, "watch", names, count: 0, step: 1)
+  if restating > watching * 5 {
+    Log.line("a batch took {watching} to watch, and {restating} to restate")
+    panic("restating is too slow")
+  }
+}
+
 fn main() {
   port = settings.port("PORT") else panic("PORT isn't set")
-  flags = writers_flags(port) + ["--allowance", "{max_allowance}"]
+  flags = writers_flags(port) + allowance_flags(max_allowance)
   for order in Order.all {
     with_server(port, flags, [memory("3G")], () => check_each_way(port, order))
     for writer_port in [port, writers_port(port)] {
       with_server(port, flags, [memory("3G")], () => check_whole_table(port, writer_port, order))
     }
   }
+
+  with_server(port, flags, [memory("1G")], () => check_fold_time(port))
+
+  // It has the least memory in which it starts, since that mustn't slow it down.
+  with_server(port, flags, [memory("407M")], () => check_restating_time(port))
 }
