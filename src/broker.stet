@@ -37,7 +37,7 @@ pub fn notice_signal(id: Int) -> tasks.Notify { notice_added.derive(id) }
 pub fn Broker.join(edit self) -> Int {
   claim not (old @clients).has(result) and @clients.has(result)
   claim old @next_id <= result and @keeps_others(old self, result)
-  claim @clients[result].watches.scopes.size == 0 and @clients[result].notices.scopes.size == 0
+  claim @clients[result].watches.size() == 0 and @clients[result].notices.size() == 0
   claim not @clients[result].skips_own and @clients[result].restatement is none
   claim not @clients[result].skips_repeats and @clients[result].remembered.is_empty()
 
@@ -57,7 +57,7 @@ pub fn Broker.leave(edit self, id: Int) {
 // watch is never about a later change. There's no reply to a request that's refused.
 pub fn Broker.handle(edit self, sender: Int, request: Request) -> Reply? {
   spec before = (old @clients)[sender]
-  claim every _, client in @clients { client.watches.scopes.size <= @limits.watches }
+  claim every _, client in @clients { client.watches.size() <= @limits.watches }
   claim if request is :watch(name) { @clients[sender].held.has(name) }
   claim @clients[sender].skips_own
     == if request is :skip_own(is_on) { is_on } else { before.skips_own }
@@ -70,9 +70,9 @@ pub fn Broker.handle(edit self, sender: Int, request: Request) -> Reply? {
   }
 
   claim if result is some(reply) {
-    reply.watch_count == @clients[sender].watches.scopes.size
+    reply.watch_count == @clients[sender].watches.size()
       // They're in the reply, and aren't sent twice.
-      and @clients[sender].notices.scopes.size == 0
+      and @clients[sender].notices.size() == 0
   } else {
     identical(self, old self)
   }
@@ -176,7 +176,7 @@ pub fn Broker.handle(edit self, sender: Int, request: Request) -> Reply? {
   claim if request is :changed(change) and result is some(reply) {
     every id, client in old @clients {
       after = @clients[id]
-      notices = if id == sender { reply.notices } else { after.notices.scopes.items }
+      notices = if id == sender { reply.notices } else { after.notices.items() }
       if client.is_owed_notice(change, is_own: id == sender) {
         client.is_told(notices, change) and after.watches.is_without(client.watches, change)
       }
@@ -193,7 +193,7 @@ pub fn Broker.handle(edit self, sender: Int, request: Request) -> Reply? {
   // Nobody is left with a watch on a name that has just changed, unless it skipped the change.
   claim if request is :changed(change) {
     every id, client in @clients {
-      (id == sender and before.skips_own) or every watch in client.watches.scopes.items {
+      (id == sender and before.skips_own) or every watch in client.watches.items() {
         watch.is_prefix or not change.matches(watch.text)
       }
     }
@@ -208,14 +208,14 @@ pub fn Broker.handle(edit self, sender: Int, request: Request) -> Reply? {
   // A sender that isn't owed one is only sent what was already waiting.
   spec is_sender_owed = request is :changed(change) and before.is_owed_notice(change, is_own: true)
   claim if not is_sender_owed and result is some(reply) {
-    reply.notices == before.notices.scopes.items
+    reply.notices == before.notices.items()
       and (request is :watch(_) | :unwatch(_) | :restate(_)
         or @clients[sender].watches == before.watches)
   }
 
   // A writer's skipped change costs it no watch, and adds no notice.
   claim if request is :changed(_) and before.skips_own and result is some(reply) {
-    @clients[sender].watches == before.watches and reply.notices == before.notices.scopes.items
+    @clients[sender].watches == before.watches and reply.notices == before.notices.items()
   }
 
   if not @client(sender).may_send(request) { return none }
@@ -244,14 +244,14 @@ pub fn Broker.publish(edit self, change: Scope) {
 }
 
 pub fn Broker.has_notices(self, id: Int) -> Bool {
-  claim result == (@clients[id].notices.scopes.size > 0)
+  claim result == (@clients[id].notices.size() > 0)
 
-  @client(id).notices.scopes.size > 0
+  @client(id).notices.size() > 0
 }
 
 pub fn Broker.take_notices(edit self, id: Int) -> List<Scope> {
   spec before = (old @clients)[id]
-  claim result == before.notices.scopes.items and @clients[id].notices.scopes.size == 0
+  claim result == before.notices.items() and @clients[id].notices.size() == 0
   claim @clients[id].watches == before.watches and @clients[id].skips_own == before.skips_own
   claim @clients[id].keeps_restatement(before) and @keeps_others(old self, id)
   claim @clients[id].skips_repeats == before.skips_repeats
@@ -285,9 +285,8 @@ fn Broker.announce(edit self, writer: Int?, change: Scope) {
   }
 
   claim every id, client in @clients {
-    (id == writer and client.skips_own) or every watch in client.watches.scopes.items {
-      watch.is_prefix or not change.matches(watch.text)
-    }
+    (id == writer and client.skips_own)
+      or every watch in client.watches.items() { watch.is_prefix or not change.matches(watch.text) }
   }
 
   claim every id, client in old @clients {

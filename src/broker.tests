@@ -192,8 +192,8 @@ test "restating leaves just the watches that unwatch-prefix would" (seed: sim.Se
     if restating.handle(id, request) is none { continue }
     _ = unwatching.handle(id, without_restating(request))
     expect ids.all(
-      other => restating.clients[other].watches.scopes.into_list()
-        == unwatching.clients[other].watches.scopes.into_list()
+      other => restating.clients[other].watches.into_list()
+        == unwatching.clients[other].watches.into_list()
     )
   }
 }
@@ -237,8 +237,8 @@ test "skipping repeats changes no watch, and nothing that another client is told
     twin_reply = twin.handle(id, if is_left_out { :ping } else { request })
     expect id == ids[0] or reply == twin_reply
     expect ids.all(
-      other => skipping.clients[other].watches.scopes.into_list()
-        == twin.clients[other].watches.scopes.into_list()
+      other => skipping.clients[other].watches.into_list()
+        == twin.clients[other].watches.into_list()
     )
   }
 }

@@ -40,8 +40,8 @@ pub type Client {
   // The names that it has watched since its last `restate`. This is only for proofs too.
   pub readonly restated: ProofOnly<List<Text>> = proof_only([]),
 }
-  claim @watches.scopes.size <= @limits.watches
-  claim @notices.scopes.size <= @limits.notices
+  claim @watches.size() <= @limits.watches
+  claim @notices.size() <= @limits.notices
 
   // The broker never loses track of a copy: it's still watched, or its notice is on the way, or an
   // open restatement stands in for its watch.
@@ -55,13 +55,11 @@ pub type Client {
 
   // Leaving out a repeat does no harm, since there's no copy to drop and no watch to end.
   claim every name in @remembered {
-    not @held.has(name) and not @watches.scopes.items.has(Scope.name(name))
+    not @held.has(name) and not @watches.items().has(Scope.name(name))
   }
 
   // A name's own watch has fired by the time that its notice waits.
-  claim every notice in @notices.scopes.items {
-    notice.is_prefix or not @watches.scopes.items.has(notice)
-  }
+  claim every notice in @notices.items() { notice.is_prefix or not @watches.items().has(notice) }
 
 pub fn Client.new(limits: Limits) -> Client { Client { limits } }
 
@@ -137,10 +135,10 @@ pub spec fn Client.holds_after(self, request: Request, reply: Reply, name: Text)
 // only if there's no room for the name, and then they widen by just the narrowest shared prefix.
 pub spec fn Client.has_watched(self, before: Client, name: Text, folded: Text?) -> Bool {
   opaque
-  is_over = before.watches.scopes.size == before.limits.watches and not before.watches.covers(name)
+  is_over = before.watches.size() == before.limits.watches and not before.watches.covers(name)
   is_fold_right = match folded {
     some(prefix) =>
-      is_over and is_narrowest_fold(before.watches.scopes.items + [Scope.name(name)], prefix)
+      is_over and is_narrowest_fold(before.watches.items() + [Scope.name(name)], prefix)
     none => not is_over
   }
 
@@ -168,7 +166,7 @@ pub fn Client.may_send(self, request: Request) -> Bool {
 // Does the part of a request that concerns only the client who sent it.
 pub fn Client.answer(edit self, request: Request) -> Reply {
   proved require @may_send(request)
-  claim result.notices == old @notices.scopes.items and result.watch_count == @watches.scopes.size
+  claim result.notices == old @notices.items() and result.watch_count == @watches.size()
   claim if request is :watch(name) { @held.has(name) and @watches.covers(name) }
   claim every name: Text {
     @held.has(name) == (old self).holds_after(request, result, name)
@@ -179,7 +177,7 @@ pub fn Client.answer(edit self, request: Request) -> Reply {
   claim @has_remembered(old self, request, result.notices)
 
   // Watches are widened only when there's no room for another.
-  claim if old @watches.scopes.size < @limits.watches {
+  claim if old @watches.size() < @limits.watches {
     every name: Text {
       if @watches.covers(name) { (old @watches).covers(name) or request == :watch(name) }
     }
@@ -214,9 +212,9 @@ pub fn Client.answer(edit self, request: Request) -> Reply {
   match request {
     :watch(name) => {
       @watches.insert(Scope.name(name))
-      prove @watches.scopes.size == old @watches.scopes.size + Int(not (old @watches).covers(name))
-      spec wanted = old @watches.scopes.items + [Scope.name(name)]
-      spec unfolded = @watches.scopes.items
+      prove @watches.size() == old @watches.size() + Int(not (old @watches).covers(name))
+      spec wanted = old @watches.items() + [Scope.name(name)]
+      spec unfolded = @watches.items()
       folded = @watches.fold_if_over(@limits.watches)
       if folded is some(prefix) {
         proof narrowest_in_any_order(unfolded, wanted, prefix)
@@ -250,7 +248,7 @@ pub fn Client.answer(edit self, request: Request) -> Reply {
     :changed(_) | :ping => {}
   }
 
-  Reply { notices, folded, listed_folds, watch_count: @watches.scopes.size }
+  Reply { notices, folded, listed_folds, watch_count: @watches.size() }
 }
 
 pub spec fn Client.is_repeat(self, change: Scope) -> Bool {
@@ -271,7 +269,7 @@ pub spec fn Client.is_told(self, notices: [Scope], change: Scope) -> Bool {
     if change.matches(name) or @notices.covers(name) {
       any_matches(notices, name)
     } else {
-      @notices.scopes.size == @limits.notices or not any_matches(notices, name)
+      @notices.size() == @limits.notices or not any_matches(notices, name)
     }
   }
 }
@@ -280,7 +278,7 @@ pub spec fn Client.is_told(self, notices: [Scope], change: Scope) -> Bool {
 pub spec fn Client.has_heard(self, before: Client, change: Scope, is_own: Bool) -> Bool {
   opaque
   if not before.is_owed_notice(change, is_own) { return identical(self, before) }
-  before.is_told(@notices.scopes.items, change)
+  before.is_told(@notices.items(), change)
     and @watches.is_without(before.watches, change)
     and @held == before.held
     and @skips_own == before.skips_own
@@ -292,7 +290,7 @@ pub spec fn Client.has_heard(self, before: Client, change: Scope, is_own: Bool) 
 // skips. Returns whether it did.
 pub fn Client.hear(edit self, change: Scope, is_own: Bool) -> Bool {
   spec is_skipped = is_own and old @skips_own
-  spec touches_watch = any watch in old @watches.scopes.items { watch.overlaps(change) }
+  spec touches_watch = any watch in old @watches.items() { watch.overlaps(change) }
   spec touches_restatement = old @restatement is some(open) and open.overlaps(change)
   claim result
     == (not is_skipped
@@ -320,7 +318,7 @@ pub fn Client.hear(edit self, change: Scope, is_own: Bool) -> Bool {
 
   // A watch on a single name fires once.
   claim if not is_skipped {
-    every watch in @watches.scopes.items { watch.is_prefix or not change.matches(watch.text) }
+    every watch in @watches.items() { watch.is_prefix or not change.matches(watch.text) }
   }
 
   // A skipped change mustn't use up the watch, since the writer keeps its copy.
@@ -337,11 +335,11 @@ pub fn Client.hear(edit self, change: Scope, is_own: Bool) -> Bool {
 }
 
 pub fn Client.take_notices(edit self) -> List<Scope> {
-  claim result == old @notices.scopes.items and @notices.scopes.size == 0
+  claim result == old @notices.items() and @notices.size() == 0
   claim @remembered == (old self).remembered_after(result)
 
   @held = proof_only(@held.filter(name => not @notices.covers(name)))
-  notices = replace(edit @notices, ScopeSet()).scopes.into_list()
+  notices = replace(edit @notices, ScopeSet()).into_list()
   if @skips_repeats { remember(edit @remembered, notices) }
   notices
 }

@@ -5,7 +5,7 @@ import ./scope { Scope, any_matches }
 import ./stored
 
 pub type ScopeSet {
-  pub readonly scopes: BlockList<Scope> = BlockList.new(),
+  scopes: BlockList<Scope> = BlockList.new(),
 
   // How many bytes each scope shares with the one before it, so that a fold needn't read them all.
   shared_sizes: BlockList<Int> = BlockList.new(),
@@ -22,6 +22,9 @@ pub type ScopeSet {
 spec fn precedes(first: Scope, second: Scope) -> Bool {
   first.text < second.text and not first.contains(second)
 }
+
+// The scopes, in order.
+pub spec fn ScopeSet.items(self) -> [Scope] { @scopes.items }
 
 pub spec fn ScopeSet.covers(self, name: Str) -> Bool { any_matches(@scopes.items, name) }
 
@@ -80,6 +83,18 @@ pub spec fn ScopeSet.has_page(self, page: [Text], cursor: Str, limit: Int) -> Bo
 }
 
 pub fn ScopeSet.new() -> ScopeSet { ScopeSet {} }
+
+pub fn ScopeSet.size(self) -> Size {
+  claim result == @items().size
+
+  @scopes.size
+}
+
+pub fn ScopeSet.into_list(take self) -> List<Scope> {
+  claim result == (old self).items()
+
+  @scopes.into_list()
+}
 
 // True if `scope` matches some name in the set.
 pub fn ScopeSet.overlaps(self, scope: Scope) -> Bool {
@@ -164,10 +179,6 @@ pub fn ScopeSet.remove_within(edit self, scope: Scope) {
   }
 
   claim @is_without(old self, scope) and @scopes.size <= old @scopes.size
-  claim every member in old @scopes.items { scope.contains(member) or @scopes.items.has(member) }
-  claim every member in @scopes.items {
-    (old @scopes.items).has(member) and not scope.contains(member)
-  }
 
   at = @position(scope)
   end = @end_of_run(scope, at)

@@ -10,13 +10,13 @@ fn set_of(words: Str) -> ScopeSet {
 fn after_removing(words: Str, removed: Str) -> Text {
   var set = set_of(words)
   set.remove_within(scope_of(removed))
-  show(set.scopes.into_list())
+  show(set.into_list())
 }
 
 test "scopes are sorted, and none repeats or lies under another" {
-  expect show(set_of("b ab a b").scopes.into_list()) == "a ab b"
-  expect show(set_of("b ba bb* c a b* bc b").scopes.into_list()) == "a b* c"
-  expect show(set_of("a * b").scopes.into_list()) == "*"
+  expect show(set_of("b ab a b").into_list()) == "a ab b"
+  expect show(set_of("b ba bb* c a b* bc b").into_list()) == "a b* c"
+  expect show(set_of("a * b").into_list()) == "*"
 }
 
 test "a scope overlaps the set if it's equal to, wider than or narrower than a member" {
@@ -52,7 +52,7 @@ fn folded(words: Str, limit: Int) -> Text {
     _ = set.fold_if_over(limit)
   }
 
-  show(set.scopes.into_list())
+  show(set.into_list())
 }
 
 test "nothing is folded until the limit is exceeded" {
