@@ -38,13 +38,29 @@ pub fn BlockList.item(self, at: Int) -> read T {
 }
 
 // The items from `at` to the end of its block.
-pub fn BlockList.piece_from(self, at: Int) -> [T] {
+fn BlockList.piece_from(self, at: Int) -> [T] {
   proved require 0 <= at < @size
   claim 0 < result.size <= @size - at
   claim every i in at..at + result.size { identical(result[i - at], @items[i]) }
 
   b = @block_of(at)
   @blocks[b][at - @starts[b]..]
+}
+
+// Calls `visit` on each item from `start` on, with its position, for as long as it returns true.
+// This goes a block at a time, since `item` would search for the block of each.
+pub fn BlockList.visit_from(self, start: Int, visit: fn(Int, T) -> Bool) {
+  proved require 0 <= start <= @size
+
+  var at = start
+  while at < @size {
+    piece = @piece_from(at)
+    for offset, item in piece {
+      if not visit(at + offset, item) { return }
+    }
+
+    at += piece.size
+  }
 }
 
 // A binary search for where `is_before` stops being true.

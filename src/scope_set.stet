@@ -111,23 +111,18 @@ pub fn ScopeSet.prefixes_after(self, cursor: Str, limit: Size) -> List<Text> {
   claim @has_page(result, cursor, limit)
 
   start = if cursor == "" { 0 } else { @scopes.partition_point(member => member.text <= cursor) }
-  var prefixes = List<Text>(), at = start
-  while at < @scopes.size {
-    invariant start <= at <= @scopes.size and prefixes.size <= limit
-    invariant are_prefixes_in(prefixes, @scopes.items, start, at)
+  var prefixes = List<Text>()
+  spec var end = start  // how far the visit has got
+  @scopes.visit_from(start, (at, member) => {
+    invariant start <= end <= @scopes.size and prefixes.size <= limit
+    invariant are_prefixes_in(prefixes, @scopes.items, start, end)
 
-    piece = @scopes.piece_from(at)
-    for offset, member in piece {
-      invariant prefixes.size <= limit
-      invariant are_prefixes_in(prefixes, @scopes.items, start, at + offset)
-
-      prove member == @scopes.items[at + offset]
-      if prefixes.size == limit { return prefixes }
-      if member.is_prefix { prefixes.push(member.text) }
-    }
-
-    at += piece.size
-  }
+    prove at == end and member == @scopes.items[at]
+    if prefixes.size == limit { return false }
+    if member.is_prefix { prefixes.push(member.text) }
+    spec end += 1
+    true
+  })
 
   prefixes
 }
@@ -167,8 +162,7 @@ pub fn ScopeSet.insert(edit self, scope: Scope) {
   if at < @scopes.size and @scopes.item(at).contains(scope) { return }
   end = @end_of_run(scope, at)
   @scopes.replace_range(at, end, Scope { ..scope, text: stored.copy_of(scope.text) })
-  @shared_sizes.replace_range(at, end, 0)
-  update_shared_size(@scopes, edit @shared_sizes, at)
+  @shared_sizes.replace_range(at, end, shared_size_at(@scopes, at))
   update_shared_size(@scopes, edit @shared_sizes, at + 1)
 }
 
@@ -219,24 +213,20 @@ fn ScopeSet.narrowest_shared_prefix(self) -> Text {
   require @scopes.size >= 2
   claim is_narrowest_fold(@scopes.items, result)
 
-  var best = 1, longest = @shared_sizes.item(1), at = 2
-  while at < @scopes.size {
-    invariant 1 <= best < at <= @scopes.size and longest == @shared_sizes.items[best]
-    invariant every i in 1..at { @shared_sizes.items[i] <= longest }
+  var best = 1, longest = @shared_sizes.item(1)
+  spec var end = 2  // how far the visit has got
+  @shared_sizes.visit_from(2, (at, size) => {
+    invariant 1 <= best < end <= @scopes.size and longest == @shared_sizes.items[best]
+    invariant every i in 1..end { @shared_sizes.items[i] <= longest }
 
-    piece = @shared_sizes.piece_from(at)
-    for offset, size in piece {
-      invariant 1 <= best < at + offset and longest == @shared_sizes.items[best]
-      invariant every i in 1..at + offset { @shared_sizes.items[i] <= longest }
-
-      if size > longest {
-        best = at + offset
-        longest = size
-      }
+    if size > longest {
+      best = at
+      longest = size
     }
 
-    at += piece.size
-  }
+    spec end += 1
+    true
+  })
 
   // Two scopes under a prefix have only scopes under it between them.
   prove every other: Text {
@@ -263,9 +253,14 @@ fn update_shared_size(scopes: BlockList<Scope>, edit sizes: BlockList<Int>, at: 
       }
   }
 
-  if 0 < at < scopes.size {
-    sizes.set(at, shared_size(scopes.item(at - 1).text, scopes.item(at).text))
-  }
+  if 0 < at < scopes.size { sizes.set(at, shared_size_at(scopes, at)) }
+}
+
+// How many bytes the scope at `at` shares with the one before it. The first shares none.
+fn shared_size_at(scopes: BlockList<Scope>, at: Int) -> Int {
+  proved require 0 <= at < scopes.size
+
+  if at == 0 { 0 } else { shared_size(scopes.item(at - 1).text, scopes.item(at).text) }
 }
 
 // The size of `Str.common_prefix`, which doesn't claim that its result is the longest.
