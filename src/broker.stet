@@ -64,7 +64,7 @@ pub fn Broker.handle(edit self, sender: Int, request: Request) -> Reply? {
 
   // Only a `restate` or a `restate-end` that's out of turn is refused, and then nothing changes.
   claim (result is none) == match request {
-    :restate(prefix) => before.restatement is some(open) and not open.text.starts_with(prefix)
+    :restate(prefix) => before.restatement is some(open) and not open.starts_with(prefix)
     :restate_end => before.restatement is none
     else => false
   }
@@ -103,7 +103,7 @@ pub fn Broker.handle(edit self, sender: Int, request: Request) -> Reply? {
     @clients[sender].watches.is_without(before.watches, Scope.prefix(prefix))
   }
 
-  claim result is none or @clients[sender].has_restated(before, request)
+  claim result is none or @clients[sender].has_right_restatement(before, request)
 
   // The sender remembers the last 32 names that it was sent while skipping repeats. Only `off`, or
   // a watch on that very name, makes it forget one sooner.
@@ -114,14 +114,15 @@ pub fn Broker.handle(edit self, sender: Int, request: Request) -> Reply? {
   // The harm: a name that was being restated is never dropped, except by `restate-end`. That leaves
   // a watch on each held name that was watched again or lies outside, unless its notice is sent.
   claim every name: Text {
-    if before.is_restating(name) {
-      @clients[sender].is_restating(name) or request is :restate_end
+    if before.is_under_restatement(name) {
+      @clients[sender].is_under_restatement(name) or request is :restate_end
     }
   }
 
   claim if request is :restate_end and result is some(reply) {
     every name: Text {
-      if before.held.has(name) and (before.restated.has(name) or not before.is_restating(name)) {
+      if before.held.has(name)
+          and (before.rewatched.has(name) or not before.is_under_restatement(name)) {
         @clients[sender].watches.covers(name) or any_matches(reply.notices, name)
       }
     }
@@ -145,7 +146,7 @@ pub fn Broker.handle(edit self, sender: Int, request: Request) -> Reply? {
           and any_matches(reply.notices, name))
         or (request is :restate(prefix)
           and name.starts_with(prefix)
-          and @clients[sender].is_restating(name))
+          and @clients[sender].is_under_restatement(name))
     }
   }
 
@@ -156,7 +157,8 @@ pub fn Broker.handle(edit self, sender: Int, request: Request) -> Reply? {
       or (@clients.get(id) is some(after)
         and after.held == client.held
         and after.skips_own == client.skips_own
-        and after.keeps_restatement(client)
+        and after.restatement == client.restatement
+        and after.rewatched == client.rewatched
         and after.keeps_repeats(client))
   }
 
@@ -253,7 +255,9 @@ pub fn Broker.take_notices(edit self, id: Int) -> List<Scope> {
   spec before = (old @clients)[id]
   claim result == before.notices.items() and @clients[id].notices.size() == 0
   claim @clients[id].watches == before.watches and @clients[id].skips_own == before.skips_own
-  claim @clients[id].keeps_restatement(before) and @keeps_others(old self, id)
+  claim @clients[id].restatement == before.restatement
+    and @clients[id].rewatched == before.rewatched
+    and @keeps_others(old self, id)
   claim @clients[id].skips_repeats == before.skips_repeats
   claim @clients[id].remembered == before.remembered_after(result)
 

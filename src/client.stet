@@ -27,7 +27,7 @@ pub type Client {
 
   // The prefix under which the client is naming again what it holds. Until it has finished, it
   // hears every change there. This isn't among the watches, so nothing counts, folds or ends it.
-  pub readonly restatement: Scope? = none,
+  pub readonly restatement: Text? = none,
 
   // While it skips repeats, the latest names that it was sent `stale` for and hasn't watched since,
   // oldest first. It has no copy of these to drop.
@@ -38,7 +38,7 @@ pub type Client {
   pub readonly held: ProofOnly<List<Text>> = proof_only([]),
 
   // The names that it has watched since its last `restate`. This is only for proofs too.
-  pub readonly restated: ProofOnly<List<Text>> = proof_only([]),
+  pub readonly rewatched: ProofOnly<List<Text>> = proof_only([]),
 }
   claim @watches.size() <= @limits.watches
   claim @notices.size() <= @limits.notices
@@ -47,7 +47,7 @@ pub type Client {
   // open restatement stands in for its watch.
   claim every name: Text {
     if @held.has(name) {
-      @watches.covers(name) or @notices.covers(name) or @has_to_restate(name)
+      @watches.covers(name) or @notices.covers(name) or @would_give_up(name)
     }
   }
 
@@ -63,28 +63,23 @@ pub type Client {
 
 pub fn Client.new(limits: Limits) -> Client { Client { limits } }
 
-pub spec fn Client.is_restating(self, name: Str) -> Bool {
-  @restatement is some(scope) and scope.matches(name)
+pub spec fn Client.is_under_restatement(self, name: Str) -> Bool {
+  @restatement is some(prefix) and name.starts_with(prefix)
 }
 
 // True if `restate-end` would give the name up.
-pub spec fn Client.has_to_restate(self, name: Text) -> Bool {
-  @is_restating(name) and not @restated.has(name)
-}
-
-// True if the restatement is just where it was `before`.
-pub spec fn Client.keeps_restatement(self, before: Client) -> Bool {
-  @restatement == before.restatement and @restated == before.restated
+pub spec fn Client.would_give_up(self, name: Text) -> Bool {
+  @is_under_restatement(name) and not @rewatched.has(name)
 }
 
 // All that an answered request does to the restatement of a client, which was `before`.
-pub spec fn Client.has_restated(self, before: Client, request: Request) -> Bool {
+pub spec fn Client.has_right_restatement(self, before: Client, request: Request) -> Bool {
   match request {
-    :restate(prefix) => @restatement == Scope.prefix(prefix) and @restated.is_empty()
+    :restate(prefix) => @restatement == prefix and @rewatched.is_empty()
     :restate_end => @restatement is none
-    :watch(name) => @restatement == before.restatement and @restated == before.restated + [name]
+    :watch(name) => @restatement == before.restatement and @rewatched == before.rewatched + [name]
     :unwatch(_) | :changed(_) | :skip_own(_) | :skip_repeats(_) | :list_folds(_) | :ping =>
-      @keeps_restatement(before)
+      @restatement == before.restatement and @rewatched == before.rewatched
   }
 }
 
@@ -126,7 +121,7 @@ pub spec fn Client.has_remembered(
 // before the answer, so it doesn't end a watch that the request makes.
 pub spec fn Client.holds_after(self, request: Request, reply: Reply, name: Text) -> Bool {
   is_given_up = (request is :unwatch(scope) and scope.matches(name))
-    or (request is :restate_end and @has_to_restate(name))
+    or (request is :restate_end and @would_give_up(name))
   request == :watch(name)
     or (@held.has(name) and not is_given_up and not any_matches(reply.notices, name))
 }
@@ -151,7 +146,7 @@ pub spec fn Client.has_watched(self, before: Client, name: Text, folded: Text?) 
 // A restatement can only start over as wide as it was, since the names under it may have no watch.
 pub fn Client.may_send(self, request: Request) -> Bool {
   match request {
-    :restate(prefix) => @restatement is not some(open) or Scope.prefix(prefix).contains(open)
+    :restate(prefix) => @restatement is not some(open) or open.starts_with(prefix)
     :restate_end => @restatement is not none
     :watch(_)
       | :unwatch(_)
@@ -173,7 +168,7 @@ pub fn Client.answer(edit self, request: Request) -> Reply {
   }
 
   claim @skips_own == if request is :skip_own(is_on) { is_on } else { old @skips_own }
-  claim @has_restated(old self, request)
+  claim @has_right_restatement(old self, request)
   claim @has_remembered(old self, request, result.notices)
 
   // Watches are widened only when there's no room for another.
@@ -223,7 +218,7 @@ pub fn Client.answer(edit self, request: Request) -> Reply {
       // The client is about to have a new copy, so the next notice for it is no repeat.
       @remembered.retain(other => other != name)
       @held = proof_only(@held + [name])
-      @restated = proof_only(@restated + [name])
+      @rewatched = proof_only(@rewatched + [name])
     }
     :unwatch(scope) => {
       @watches.remove_within(scope)
@@ -237,11 +232,11 @@ pub fn Client.answer(edit self, request: Request) -> Reply {
     :restate(prefix) => {
       scope = Scope.prefix(stored.copy_of(prefix))
       @watches.remove_within(scope)
-      @restatement = scope
-      @restated = proof_only([])
+      @restatement = scope.text
+      @rewatched = proof_only([])
     }
     :restate_end => {
-      @held = proof_only(@held.filter(name => not @has_to_restate(name)))
+      @held = proof_only(@held.filter(name => not @would_give_up(name)))
       @restatement = none
     }
     :list_folds(cursor) => listed_folds = @watches.prefixes_after(cursor, max_listed_folds)
@@ -258,7 +253,7 @@ pub spec fn Client.is_repeat(self, change: Scope) -> Bool {
 // True if the change is to a name that the client watches or is restating, and isn't one it skips.
 pub spec fn Client.is_owed_notice(self, change: Scope, is_own: Bool) -> Bool {
   not (is_own and @skips_own) and not @is_repeat(change) and any name: Text {
-    change.matches(name) and (@watches.covers(name) or @is_restating(name))
+    change.matches(name) and (@watches.covers(name) or @is_under_restatement(name))
   }
 }
 
@@ -282,7 +277,8 @@ pub spec fn Client.has_heard(self, before: Client, change: Scope, is_own: Bool) 
     and @watches.is_without(before.watches, change)
     and @held == before.held
     and @skips_own == before.skips_own
-    and @keeps_restatement(before)
+    and @restatement == before.restatement
+    and @rewatched == before.rewatched
     and @keeps_repeats(before)
 }
 
@@ -291,7 +287,7 @@ pub spec fn Client.has_heard(self, before: Client, change: Scope, is_own: Bool) 
 pub fn Client.hear(edit self, change: Scope, is_own: Bool) -> Bool {
   spec is_skipped = is_own and old @skips_own
   spec touches_watch = any watch in old @watches.items() { watch.overlaps(change) }
-  spec touches_restatement = old @restatement is some(open) and open.overlaps(change)
+  spec touches_restatement = old @restatement is some(open) and Scope.prefix(open).overlaps(change)
   claim result
     == (not is_skipped
       and not (old self).is_repeat(change)
@@ -323,7 +319,7 @@ pub fn Client.hear(edit self, change: Scope, is_own: Bool) -> Bool {
 
   // A skipped change mustn't use up the watch, since the writer keeps its copy.
   if is_own and @skips_own { return false }
-  is_being_restated = @restatement is some(scope) and scope.overlaps(change)
+  is_being_restated = @restatement is some(prefix) and change.overlaps_prefix(prefix)
   if not is_being_restated and not @watches.overlaps(change) { return false }
   if not change.is_prefix and @remembered.has(change.text) { return false }
 

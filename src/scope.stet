@@ -48,3 +48,10 @@ pub fn Scope.overlaps(self, other: Scope) -> Bool {
   prove if @contains(other) or other.contains(self) { @matches(longer) and other.matches(longer) }
   @contains(other) or other.contains(self)
 }
+
+// The same for a prefix, without the copy that making a Scope of it would take.
+pub fn Scope.overlaps_prefix(self, prefix: Text) -> Bool {
+  claim result == Scope.prefix(prefix).overlaps(self)
+
+  @text.starts_with(prefix) or (@is_prefix and prefix.starts_with(@text))
+}
