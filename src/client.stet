@@ -171,13 +171,6 @@ pub fn Client.answer(edit self, request: Request) -> Reply {
   claim @has_right_restatement(old self, request)
   claim @has_remembered(old self, request, result.notices)
 
-  // Watches are widened only when there's no room for another.
-  claim if old @watches.size() < @limits.watches {
-    every name: Text {
-      if @watches.covers(name) { (old @watches).covers(name) or request == :watch(name) }
-    }
-  }
-
   // Whatever is folded, only unwatching or restating a name stops it from being watched.
   claim every name: Text {
     if (old @watches).covers(name) {
@@ -205,45 +198,66 @@ pub fn Client.answer(edit self, request: Request) -> Reply {
   notices = @take_notices()
   var folded: Text? = none, listed_folds = List<Text>()
   match request {
-    :watch(name) => {
-      @watches.insert(Scope.name(name))
-      prove @watches.size() == old @watches.size() + Int(not (old @watches).covers(name))
-      spec wanted = old @watches.items() + [Scope.name(name)]
-      spec unfolded = @watches.items()
-      folded = @watches.fold_if_over(@limits.watches)
-      if folded is some(prefix) {
-        proof narrowest_in_any_order(unfolded, wanted, prefix)
-      }
-
-      // The client is about to have a new copy, so the next notice for it is no repeat.
-      @remembered.retain(other => other != name)
-      @held = proof_only(@held + [name])
-      @rewatched = proof_only(@rewatched + [name])
-    }
-    :unwatch(scope) => {
-      @watches.remove_within(scope)
-      @held = proof_only(@held.filter(name => not scope.matches(name)))
-    }
+    :watch(name) => folded = @watch(name)
+    :unwatch(scope) => @unwatch(scope)
     :skip_own(is_on) => @skips_own = is_on
-    :skip_repeats(is_on) => {
-      @skips_repeats = is_on
-      if not is_on { @remembered.clear() }
-    }
-    :restate(prefix) => {
-      scope = Scope.prefix(stored.copy_of(prefix))
-      @watches.remove_within(scope)
-      @restatement = scope.text
-      @rewatched = proof_only([])
-    }
-    :restate_end => {
-      @held = proof_only(@held.filter(name => not @would_give_up(name)))
-      @restatement = none
-    }
+    :skip_repeats(is_on) => @skip_repeats(is_on)
+    :restate(prefix) => @restate(prefix)
+    :restate_end => @end_restatement()
     :list_folds(cursor) => listed_folds = @watches.prefixes_after(cursor, max_listed_folds)
     :changed(_) | :ping => {}
   }
 
   Reply { notices, folded, listed_folds, watch_count: @watches.size() }
+}
+
+// Returns the prefix that some watches were folded into, if the name didn't fit.
+fn Client.watch(edit self, name: Text) -> Text? {
+  proved require @notices.size() == 0
+  claim @has_watched(old self, name, result)
+
+  @watches.insert(Scope.name(name))
+  spec unfolded = @watches.items()
+  folded = @watches.fold_if_over(@limits.watches)
+
+  // The client is about to have a new copy, so the next notice for it is no repeat.
+  @remembered.retain(other => other != name)
+  @held = proof_only(@held + [name])
+  @rewatched = proof_only(@rewatched + [name])
+
+  // The name took a place unless it was covered, and it makes no difference to the fold where.
+  proof {
+    prove unfolded.size == old @watches.size() + Int(not (old @watches).covers(name))
+    if folded is some(prefix) {
+      narrowest_in_any_order(unfolded, old @watches.items() + [Scope.name(name)], prefix)
+    }
+  }
+
+  folded
+}
+
+fn Client.unwatch(edit self, scope: Scope) {
+  @watches.remove_within(scope)
+  @held = proof_only(@held.filter(name => not scope.matches(name)))
+}
+
+fn Client.skip_repeats(edit self, is_on: Bool) {
+  @skips_repeats = is_on
+  if not is_on { @remembered.clear() }
+}
+
+fn Client.restate(edit self, prefix: Text) {
+  proved require @restatement is not some(open) or open.starts_with(prefix)
+
+  scope = Scope.prefix(stored.copy_of(prefix))
+  @watches.remove_within(scope)
+  @restatement = scope.text
+  @rewatched = proof_only([])
+}
+
+fn Client.end_restatement(edit self) {
+  @held = proof_only(@held.filter(name => not @would_give_up(name)))
+  @restatement = none
 }
 
 pub spec fn Client.is_repeat(self, change: Scope) -> Bool {
