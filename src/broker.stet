@@ -30,6 +30,45 @@ spec fn Broker.keeps_others(self, before: Broker, id: Int) -> Bool {
   }
 }
 
+spec fn Broker.has_same_ids(self, before: Broker) -> Bool {
+  every id: Int { @clients.has(id) == before.clients.has(id) }
+}
+
+// The next three say what a change does. Its `writer` is none if it came from the writers' address.
+
+// True if every client but the writer has heard the change, and nothing else has happened to it.
+spec fn Broker.have_others_heard(self, before: Broker, change: Scope, writer: Int?) -> Bool {
+  every id, client in before.clients {
+    id == writer
+      or (@clients.get(id) is some(after) and after.has_heard(client, change, is_own: false))
+  }
+}
+
+// The harm: everyone but the writer who holds a changed name has a notice waiting, whatever it has
+// folded, skips or is restating.
+spec fn Broker.has_told_holders(self, before: Broker, change: Scope, writer: Int?) -> Bool {
+  every id, client in before.clients {
+    every name: Text {
+      if id != writer and client.held.has(name) and change.matches(name) {
+        @clients.get(id) is some(after) and after.notices.covers(name)
+      }
+    }
+  }
+}
+
+// True if the change has used up just the watches that it covers, even where it was a repeat. So
+// nobody is left with a watch on a name that has changed, but for a writer that skipped it.
+spec fn Broker.has_used_up_watches(self, before: Broker, change: Scope, writer: Int?) -> Bool {
+  every id, client in before.clients {
+    (id == writer and client.skips_own)
+      or (@clients.get(id) is some(after)
+        and after.watches.is_without(client.watches, change)
+        and every watch in after.watches.items() {
+          watch.is_prefix or not change.matches(watch.text)
+        })
+  }
+}
+
 // What a client's task waits on, to learn that it has notices to send.
 pub fn notice_signal(id: Int) -> tasks.Notify { notice_added.derive(id) }
 
@@ -150,74 +189,19 @@ pub fn Broker.handle(edit self, sender: Int, request: Request) -> Reply? {
     }
   }
 
-  // Nobody's request adds or disconnects a client, or alters what another holds, skips or restates.
-  claim every id: Int { @clients.has(id) == (old @clients).has(id) }
-  claim every id, client in old @clients {
-    id == sender
-      or (@clients.get(id) is some(after)
-        and after.held == client.held
-        and after.skips_own == client.skips_own
-        and after.restatement == client.restatement
-        and after.rewatched == client.rewatched
-        and after.keeps_repeats(client))
-  }
-
-  // Everyone else who holds a changed name has a notice waiting, even if they skip their own.
+  // Nobody's request adds or disconnects a client. Only a change does anything to the others.
+  claim @has_same_ids(old self)
   claim if request is :changed(change) {
-    every id, client in old @clients {
-      every name: Text {
-        if id != sender and client.held.has(name) and change.matches(name) {
-          @clients[id].notices.covers(name)
-        }
-      }
-    }
+    @have_others_heard(old self, change, sender)
+  } else {
+    @keeps_others(old self, sender)
   }
 
-  // A change reaches all who watch or restate it, including a writer that doesn't skip. The watches
-  // that it covers are used up, so one on a single name fires once, and the rest stay.
-  claim if request is :changed(change) and result is some(reply) {
-    every id, client in old @clients {
-      after = @clients[id]
-      notices = if id == sender { reply.notices } else { after.notices.items() }
-      if client.is_owed_notice(change, is_own: id == sender) {
-        client.is_told(notices, change) and after.watches.is_without(client.watches, change)
-      }
-    }
-  }
-
-  // A change ends the same watches whether or not it's a repeat.
-  claim if request is :changed(change) {
-    every id, client in old @clients {
-      (id == sender and before.skips_own) or @clients[id].watches.is_without(client.watches, change)
-    }
-  }
-
-  // Nobody is left with a watch on a name that has just changed, unless it skipped the change.
-  claim if request is :changed(change) {
-    every id, client in @clients {
-      (id == sender and before.skips_own) or every watch in client.watches.items() {
-        watch.is_prefix or not change.matches(watch.text)
-      }
-    }
-  }
-
-  // A client that isn't owed a notice is left exactly as it was.
-  claim every id, client in old @clients {
-    is_owed = request is :changed(change) and client.is_owed_notice(change, is_own: id == sender)
-    if not is_owed and id != sender { identical(@clients[id], client) }
-  }
-
-  // A sender that isn't owed one is only sent what was already waiting.
-  spec is_sender_owed = request is :changed(change) and before.is_owed_notice(change, is_own: true)
-  claim if not is_sender_owed and result is some(reply) {
-    reply.notices == before.notices.items()
-      and (request is :watch(_) | :unwatch(_) | :restate(_)
-        or @clients[sender].watches == before.watches)
-  }
-
-  // A writer's skipped change costs it no watch, and adds no notice.
-  claim if request is :changed(_) and before.skips_own and result is some(reply) {
-    @clients[sender].watches == before.watches and reply.notices == before.notices.items()
+  claim if result is some(reply) { @clients[sender].has_right_notices(before, request, reply) }
+  claim if request is :changed(change) { @has_told_holders(old self, change, sender) }
+  claim if request is :changed(change) { @has_used_up_watches(old self, change, sender) }
+  claim if request is not :watch(_) | :unwatch(_) | :restate(_) | :changed(_) {
+    @clients[sender].watches == before.watches
   }
 
   if not @client(sender).may_send(request) { return none }
@@ -227,20 +211,10 @@ pub fn Broker.handle(edit self, sender: Int, request: Request) -> Reply? {
 
 // Announces a change from the writers' address, which is no client's own.
 pub fn Broker.publish(edit self, change: Scope) {
-  claim every id: Int { @clients.has(id) == (old @clients).has(id) }
-
-  // It does to each client just what another client's change does.
-  claim every id, client in old @clients { @clients[id].has_heard(client, change, is_own: false) }
-
-  // Everyone who holds a changed name has a notice waiting, even if they skip their own.
-  claim every id, client in old @clients {
-    every name: Text {
-      if client.held.has(name) and change.matches(name) { @clients[id].notices.covers(name) }
-    }
-  }
-
-  // It ends the same watches whether or not it's a repeat.
-  claim every id, client in old @clients { @clients[id].watches.is_without(client.watches, change) }
+  claim @has_told_holders(old self, change, writer: none)     // Rule 1, no missed notice.
+  claim @have_others_heard(old self, change, writer: none)    // Rules 2 and 7, only what's owed.
+  claim @has_used_up_watches(old self, change, writer: none)  // Rule 3, a watch fires once.
+  claim @has_same_ids(old self)
 
   @announce(none, change)
 }
@@ -270,36 +244,14 @@ pub fn Broker.take_notices(edit self, id: Int) -> List<Scope> {
 }
 
 fn Broker.announce(edit self, writer: Int?, change: Scope) {
-  claim every id: Int { @clients.has(id) == (old @clients).has(id) }
+  claim @has_same_ids(old self)
   claim every id, client in old @clients {
     @clients[id].has_heard(client, change, is_own: id == writer)
   }
 
-  claim every id, client in old @clients {
-    (id == writer and client.skips_own) or @clients[id].watches.is_without(client.watches, change)
-  }
-
-  // These three follow from that one, and keep the proof of `handle` quick.
-  claim every id, client in old @clients {
-    every name: Text {
-      if id != writer and client.held.has(name) and change.matches(name) {
-        @clients[id].notices.covers(name)
-      }
-    }
-  }
-
-  claim every id, client in @clients {
-    (id == writer and client.skips_own)
-      or every watch in client.watches.items() { watch.is_prefix or not change.matches(watch.text) }
-  }
-
-  claim every id, client in old @clients {
-    every name: Text {
-      if client.watches.covers(name) and not @clients[id].watches.covers(name) {
-        change.matches(name) and @clients[id].notices.covers(name)
-      }
-    }
-  }
+  // These two follow from `has_heard`. They're repeated to keep the callers' proofs quick.
+  claim @has_told_holders(old self, change, writer)
+  claim @has_used_up_watches(old self, change, writer)
 
   for id, edit client in @clients {
     if client.hear(change, is_own: id == writer) { notice_signal(id).wake_all() }

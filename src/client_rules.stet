@@ -38,7 +38,7 @@ pub spec fn Client.is_told(self, notices: [Scope], change: Scope) -> Bool {
   }
 }
 
-// All that a change does to a client.
+// All that a change does to a client, whoever announces it and at whichever address.
 pub spec fn Client.has_heard(self, before: Client, change: Scope, is_own: Bool) -> Bool {
   opaque
   if not before.is_owed_notice(change, is_own) { return identical(self, before) }
@@ -48,7 +48,19 @@ pub spec fn Client.has_heard(self, before: Client, change: Scope, is_own: Bool) 
     and @skips_own == before.skips_own
     and @restatement == before.restatement
     and @rewatched == before.rewatched
-    and @keeps_repeats(before)
+    and @skips_repeats == before.skips_repeats
+    and @remembered == before.remembered
+}
+
+// True if the reply has just the notices that were waiting. If the request is a change, the client
+// hears that first, and is left with the notices and the watches that hearing it gave.
+pub spec fn Client.has_right_notices(self, before: Client, request: Request, reply: Reply) -> Bool {
+  :changed(change) = request else return reply.notices == before.notices.items()
+  any heard: Client {
+    heard.has_heard(before, change, is_own: true)
+      and reply.notices == heard.notices.items()
+      and @watches == heard.watches
+  }
 }
 
 // ---- Watches
@@ -93,11 +105,6 @@ pub spec fn Client.has_right_restatement(self, before: Client, request: Request)
 }
 
 // ---- Skipping
-
-// True if the client skips and remembers just what it did `before`.
-pub spec fn Client.keeps_repeats(self, before: Client) -> Bool {
-  @skips_repeats == before.skips_repeats and @remembered == before.remembered
-}
 
 spec fn single_names(notices: [Scope]) -> [Text] {
   notices.filter(notice => not notice.is_prefix).map(notice => notice.text)
