@@ -1,5 +1,8 @@
 // The state that all connections share. It's edited in place, because a draft from shared_state
 // would copy all of a client's watches for each request. A panic here would end the process.
+//
+// The claims cite the rules in NOTES.md by number. Their terms for one client are in
+// client_rules.stet.
 must only panic explicitly
 
 import tasks
@@ -96,113 +99,40 @@ pub fn Broker.leave(edit self, id: Int) {
 // watch is never about a later change. There's no reply to a request that's refused.
 pub fn Broker.handle(edit self, sender: Int, request: Request) -> Reply? {
   spec before = (old @clients)[sender]
-  claim every _, client in @clients { client.watches.size() <= @limits.watches }
-  claim if request is :watch(name) { @clients[sender].held.has(name) }
-  claim @clients[sender].skips_own
-    == if request is :skip_own(is_on) { is_on } else { before.skips_own }
 
-  // Only a `restate` or a `restate-end` that's out of turn is refused, and then nothing changes.
-  claim (result is none) == match request {
-    :restate(prefix) => before.restatement is some(open) and not open.starts_with(prefix)
-    :restate_end => before.restatement is none
-    else => false
-  }
+  // Only a request that's out of turn is refused, and then nothing changes.
+  claim (result is none) == before.is_out_of_turn(request)
+  claim if result is none { identical(self, old self) }
+  claim if result is some(reply) { @clients[sender].has_right_reply(before, request, reply) }
 
-  claim if result is some(reply) {
-    reply.watch_count == @clients[sender].watches.size()
-      // They're in the reply, and aren't sent twice.
-      and @clients[sender].notices.size() == 0
-  } else {
-    identical(self, old self)
-  }
-
-  // Only a watch that's over the allowance causes a fold, which is the narrowest and is reported.
-  claim if result is some(reply) {
-    if request is :watch(name) {
-      @clients[sender].has_watched(before, name, reply.folded)
-    } else {
-      reply.folded is none
-    }
-  }
-
-  claim if request is :unwatch(scope) { @clients[sender].watches.is_without(before.watches, scope) }
-
-  // Only `list-folds` lists any, and it gives the first 100 after its cursor.
-  claim if result is some(reply) {
-    if request is :list_folds(cursor) {
-      before.watches.has_page(reply.listed_folds, cursor, limit: 100)
-    } else {
-      reply.listed_folds.is_empty()
-    }
-  }
-
-  // `restate` ends the watches that `unwatch-prefix` would. Nothing else opens or alters a
-  // restatement, and only `restate-end` closes one.
-  claim if request is :restate(prefix) and result is not none {
-    @clients[sender].watches.is_without(before.watches, Scope.prefix(prefix))
-  }
-
-  claim result is none or @clients[sender].has_right_restatement(before, request)
-
-  // The sender remembers the last 32 names that it was sent while skipping repeats. Only `off`, or
-  // a watch on that very name, makes it forget one sooner.
-  claim if result is some(reply) {
-    @clients[sender].has_remembered(before, request, reply.notices)
-  }
-
-  // The harm: a name that was being restated is never dropped, except by `restate-end`. That leaves
-  // a watch on each held name that was watched again or lies outside, unless its notice is sent.
-  claim every name: Text {
-    if before.is_under_restatement(name) {
-      @clients[sender].is_under_restatement(name) or request is :restate_end
-    }
-  }
-
-  claim if request is :restate_end and result is some(reply) {
-    every name: Text {
-      if before.held.has(name)
-          and (before.rewatched.has(name) or not before.is_under_restatement(name)) {
-        @clients[sender].watches.covers(name) or any_matches(reply.notices, name)
-      }
-    }
-  }
-
-  // The sender goes on holding each name until it gives it up, or is sent a notice for it.
-  claim if result is some(reply) {
-    every name: Text {
-      @clients[sender].held.has(name) == before.holds_after(request, reply, name)
-    }
-  }
-
-  // The harm, without `held`: a watch is never lost unless it's unwatched, its change is
-  // reported, or a restatement takes its place.
-  claim every name: Text {
-    if before.watches.covers(name) and not @clients[sender].watches.covers(name) {
-      (request is :unwatch(scope) and scope.matches(name))
-        or (request is :changed(change)
-          and change.matches(name)
-          and result is some(reply)
-          and any_matches(reply.notices, name))
-        or (request is :restate(prefix)
-          and name.starts_with(prefix)
-          and @clients[sender].is_under_restatement(name))
-    }
-  }
-
-  // Nobody's request adds or disconnects a client. Only a change does anything to the others.
-  claim @has_same_ids(old self)
-  claim if request is :changed(change) {
-    @have_others_heard(old self, change, sender)
-  } else {
-    @keeps_others(old self, sender)
-  }
-
-  claim if result is some(reply) { @clients[sender].has_right_notices(before, request, reply) }
+  // Rule 1, no missed notice.
   claim if request is :changed(change) { @has_told_holders(old self, change, sender) }
+  claim if result is some(reply) { @clients[sender].holds_right_names(before, request, reply) }
+  claim if result is some(reply) { @clients[sender].has_lost_no_watch(before, request, reply) }
+
+  // Rule 2, no needless notice.
+  claim if request is :changed(change) { @have_others_heard(old self, change, sender) }
+  claim if result is some(reply) { @clients[sender].has_right_notices(before, request, reply) }
+
+  // Rule 3, a watch fires once.
   claim if request is :changed(change) { @has_used_up_watches(old self, change, sender) }
-  claim if request is not :watch(_) | :unwatch(_) | :restate(_) | :changed(_) {
-    @clients[sender].watches == before.watches
-  }
+
+  // Rule 4, the allowance.
+  claim every _, client in @clients { client.watches.size() <= @limits.watches }
+
+  // Rule 5, the narrowest fold.
+  claim if result is some(reply) { @clients[sender].has_right_watches(before, request, reply) }
+
+  // Rule 6, restating. Rule 5's claim says which watches it ends.
+  claim result is none or @clients[sender].has_right_restatement(before, request)
+  claim if result is some(reply) { @clients[sender].has_dropped_no_name(before, request, reply) }
+
+  // Rule 7, repeats. Rule 2's claims say which notices are left out.
+  claim if result is some(reply) { @clients[sender].has_right_skips(before, request, reply) }
+
+  // Rule 8, other clients. Only a change does anything to them, and nothing adds or removes one.
+  claim request is :changed(_) or @keeps_others(old self, sender)
+  claim @has_same_ids(old self)
 
   if not @client(sender).may_send(request) { return none }
   if request is :changed(change) { @announce(sender, change) }
@@ -211,9 +141,16 @@ pub fn Broker.handle(edit self, sender: Int, request: Request) -> Reply? {
 
 // Announces a change from the writers' address, which is no client's own.
 pub fn Broker.publish(edit self, change: Scope) {
-  claim @has_told_holders(old self, change, writer: none)     // Rule 1, no missed notice.
-  claim @have_others_heard(old self, change, writer: none)    // Rules 2 and 7, only what's owed.
-  claim @has_used_up_watches(old self, change, writer: none)  // Rule 3, a watch fires once.
+  // Rule 1, no missed notice.
+  claim @has_told_holders(old self, change, writer: none)
+
+  // Rules 2 and 7, no needless notice, and repeats.
+  claim @have_others_heard(old self, change, writer: none)
+
+  // Rule 3, a watch fires once.
+  claim @has_used_up_watches(old self, change, writer: none)
+
+  // Rule 9, the writers' address. A writer there never becomes a client.
   claim @has_same_ids(old self)
 
   @announce(none, change)
@@ -249,9 +186,16 @@ fn Broker.announce(edit self, writer: Int?, change: Scope) {
     @clients[id].has_heard(client, change, is_own: id == writer)
   }
 
-  // These two follow from `has_heard`. They're repeated to keep the callers' proofs quick.
+  // The rest follow from `has_heard`. They're repeated to keep the callers' proofs quick.
   claim @has_told_holders(old self, change, writer)
   claim @has_used_up_watches(old self, change, writer)
+  claim every id, client in old @clients {
+    every name: Text {
+      if client.watches.covers(name) and not @clients[id].watches.covers(name) {
+        change.matches(name) and @clients[id].notices.covers(name)
+      }
+    }
+  }
 
   for id, edit client in @clients {
     if client.hear(change, is_own: id == writer) { notice_signal(id).wake_all() }

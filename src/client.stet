@@ -83,39 +83,17 @@ pub fn Client.may_send(self, request: Request) -> Bool {
 // Does the part of a request that concerns only the client who sent it.
 pub fn Client.answer(edit self, request: Request) -> Reply {
   proved require @may_send(request)
-  claim result.notices == old @notices.items() and result.watch_count == @watches.size()
-  claim if request is :watch(name) { @held.has(name) and @watches.covers(name) }
-  claim every name: Text {
-    @held.has(name) == (old self).holds_after(request, result, name)
-  }
-
-  claim @skips_own == if request is :skip_own(is_on) { is_on } else { old @skips_own }
+  claim result.notices == old @notices.items() and @has_right_reply(old self, request, result)
+  claim @holds_right_names(old self, request, result)
+  claim @has_right_watches(old self, request, result)
   claim @has_right_restatement(old self, request)
-  claim @has_remembered(old self, request, result.notices)
+  claim @has_right_skips(old self, request, result)
 
-  // Whatever is folded, only unwatching or restating a name stops it from being watched.
-  claim every name: Text {
-    if (old @watches).covers(name) {
-      @watches.covers(name)
-        or (request is :unwatch(scope) and scope.matches(name))
-        or (request is :restate(prefix) and name.starts_with(prefix))
-    }
-  }
+  // A change has been heard already.
+  claim if request is :changed(_) { @watches == old @watches }
 
-  claim match request {
-    :watch(name) => @has_watched(old self, name, result.folded)
-    :unwatch(scope) => result.folded is none and @watches.is_without(old @watches, scope)
-    :restate(prefix) =>
-      result.folded is none and @watches.is_without(old @watches, Scope.prefix(prefix))
-    :changed(_) | :skip_own(_) | :skip_repeats(_) | :restate_end | :list_folds(_) | :ping =>
-      result.folded is none and @watches == old @watches
-  }
-
-  claim if request is :list_folds(cursor) {
-    @watches.has_page(result.listed_folds, cursor, limit: 100)
-  } else {
-    result.listed_folds.is_empty()
-  }
+  // This follows from those above. It's repeated to keep the proof of `Broker.handle` quick.
+  claim @has_lost_no_watch(old self, request, result)
 
   notices = @take_notices()
   var folded: Text? = none, listed_folds = List<Text>()
@@ -159,6 +137,10 @@ fn Client.watch(edit self, name: Text) -> Text? {
 }
 
 fn Client.unwatch(edit self, scope: Scope) {
+  claim every name: Text {
+    @held.has(name) == ((old @held).has(name) and not scope.matches(name))
+  }
+
   @watches.remove_within(scope)
   @held = proof_only(@held.filter(name => not scope.matches(name)))
 }
@@ -178,6 +160,10 @@ fn Client.restate(edit self, prefix: Text) {
 }
 
 fn Client.end_restatement(edit self) {
+  claim every name: Text {
+    @held.has(name) == ((old @held).has(name) and not (old self).would_give_up(name))
+  }
+
   @held = proof_only(@held.filter(name => not @would_give_up(name)))
   @restatement = none
 }
@@ -233,6 +219,9 @@ pub fn Client.hear(edit self, change: Scope, is_own: Bool) -> Bool {
 pub fn Client.take_notices(edit self) -> List<Scope> {
   claim result == old @notices.items() and @notices.size() == 0
   claim @remembered == (old self).remembered_after(result)
+  claim every name: Text {
+    @held.has(name) == ((old @held).has(name) and not any_matches(result, name))
+  }
 
   @held = proof_only(@held.filter(name => not @notices.covers(name)))
   notices = replace(edit @notices, ScopeSet()).into_list()

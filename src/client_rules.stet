@@ -2,15 +2,80 @@
 // In each, `before` is the client as it was.
 part of client
 
+// ---- Replies
+
+// True if the request is a `restate` or a `restate-end` that has to be refused.
+pub spec fn Client.is_out_of_turn(self, request: Request) -> Bool {
+  match request {
+    :restate(prefix) => @restatement is some(open) and not open.starts_with(prefix)
+    :restate_end => @restatement is none
+    else => false
+  }
+}
+
+// True if the reply has the true count, and no notice is left to be sent twice. Only a watch
+// reports a fold, and only `list-folds` lists any, which are the first 100 after its cursor.
+pub spec fn Client.has_right_reply(self, before: Client, request: Request, reply: Reply) -> Bool {
+  is_listing_right = if request is :list_folds(cursor) {
+    before.watches.has_page(reply.listed_folds, cursor, limit: 100)
+  } else {
+    reply.listed_folds.is_empty()
+  }
+
+  is_listing_right
+    and reply.watch_count == @watches.size()
+    and @notices.size() == 0
+    and (request is :watch(_) or reply.folded is none)
+}
+
 // ---- Holding a name
 
-// What it means to hold a name, once a request has had its reply. A notice in the reply comes
-// before the answer, so it doesn't end a watch that the request makes.
-pub spec fn Client.holds_after(self, request: Request, reply: Reply, name: Text) -> Bool {
-  is_given_up = (request is :unwatch(scope) and scope.matches(name))
-    or (request is :restate_end and @would_give_up(name))
-  request == :watch(name)
-    or (@held.has(name) and not is_given_up and not any_matches(reply.notices, name))
+// What it means to hold a name. A client holds it from its watch until it gives it up, or is sent a
+// notice for it. A notice in the reply comes before the answer, so it doesn't end a watch that the
+// request makes.
+pub spec fn Client.holds_right_names(self, before: Client, request: Request, reply: Reply) -> Bool {
+  every name: Text {
+    is_given_up = (request is :unwatch(scope) and scope.matches(name))
+      or (request is :restate_end and before.would_give_up(name))
+    is_kept = before.held.has(name) and not is_given_up and not any_matches(reply.notices, name)
+    @held.has(name) == (request == :watch(name) or is_kept)
+  }
+}
+
+// The harm, without `held`: a watch is never lost unless it's unwatched, its change is reported, or
+// a restatement takes its place.
+pub spec fn Client.has_lost_no_watch(self, before: Client, request: Request, reply: Reply) -> Bool {
+  every name: Text {
+    if before.watches.covers(name) and not @watches.covers(name) {
+      match request {
+        :unwatch(scope) => scope.matches(name)
+        :changed(change) => change.matches(name) and any_matches(reply.notices, name)
+        :restate(prefix) => name.starts_with(prefix) and @is_under_restatement(name)
+        else => false
+      }
+    }
+  }
+}
+
+// The harm that restating could do: a name under the prefix is never dropped, except by
+// `restate-end`. That leaves a watch on each held name that was watched again or lies outside,
+// unless its notice is in the reply.
+pub spec fn Client.has_dropped_no_name(
+  self,
+  before: Client,
+  request: Request,
+  reply: Reply,
+) -> Bool {
+  every name: Text {
+    if request is not :restate_end {
+      not before.is_under_restatement(name) or @is_under_restatement(name)
+    } else {
+      is_wanted = before.rewatched.has(name) or not before.is_under_restatement(name)
+      not (before.held.has(name) and is_wanted)
+        or @watches.covers(name)
+        or any_matches(reply.notices, name)
+    }
+  }
 }
 
 // ---- What a change does
@@ -65,6 +130,19 @@ pub spec fn Client.has_right_notices(self, before: Client, request: Request, rep
 
 // ---- Watches
 
+// All that a request does to the sender's watches, apart from a change, which `has_heard` covers.
+// `restate` ends those that `unwatch-prefix` would.
+pub spec fn Client.has_right_watches(self, before: Client, request: Request, reply: Reply) -> Bool {
+  match request {
+    :watch(name) => @has_watched(before, name, reply.folded)
+    :unwatch(scope) => @watches.is_without(before.watches, scope)
+    :restate(prefix) => @watches.is_without(before.watches, Scope.prefix(prefix))
+    :changed(_) => true
+    :skip_own(_) | :skip_repeats(_) | :restate_end | :list_folds(_) | :ping =>
+      @watches == before.watches
+  }
+}
+
 // All that a watch on `name` does to a client's watches. They're folded only if there's no room for
 // the name, and then they widen by just the narrowest shared prefix.
 pub spec fn Client.has_watched(self, before: Client, name: Text, folded: Text?) -> Bool {
@@ -117,20 +195,18 @@ pub spec fn Client.remembered_after(self, notices: [Scope]) -> [Text] {
   if @skips_repeats { last_32(@remembered + single_names(notices)) } else { [] }
 }
 
-// All that an answered request does to the repeats that a client skips. The reply's notices are
-// sent before the request takes effect.
-pub spec fn Client.has_remembered(
-  self,
-  before: Client,
-  request: Request,
-  notices: [Scope],
-) -> Bool {
-  names = before.remembered_after(notices)
-  if request is :skip_repeats(is_on) {
-    return @skips_repeats == is_on and @remembered == if is_on { names } else { [] }
+// All that an answered request does to what a client skips. It remembers the last 32 names that it
+// was sent while skipping repeats, and only `off`, or a watch on that very name, makes it forget
+// one sooner. The reply's notices are sent before the request takes effect.
+pub spec fn Client.has_right_skips(self, before: Client, request: Request, reply: Reply) -> Bool {
+  names = before.remembered_after(reply.notices)
+  remembered = match request {
+    :skip_repeats(false) => []
+    :watch(name) => names.filter(other => other != name)
+    else => names
   }
 
-  @skips_repeats == before.skips_repeats
-    and @remembered
-      == if request is :watch(name) { names.filter(other => other != name) } else { names }
+  skips_own = if request is :skip_own(is_on) { is_on } else { before.skips_own }
+  skips_repeats = if request is :skip_repeats(is_on) { is_on } else { before.skips_repeats }
+  @skips_own == skips_own and @skips_repeats == skips_repeats and @remembered == remembered
 }
