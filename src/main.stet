@@ -36,7 +36,7 @@ data Options is cli.Cli {
 }
 
 fn check_room(limits: Limits, memory: Int?) {
-  if memory is some(size) and places.for_clients(limits, size) < 1 {
+  if memory is some(size) and places.client_places(limits, size) < 1 {
     needed = (2 * places.client_memory(limits)).ceil_div(1 << 20)
     fail cli.invalid("broker", "--allowance is too large for the memory: it needs {needed} MiB")
   }

@@ -3,6 +3,7 @@ import fake_net
 import net
 import server/scenarios { close, wait, write_bytes }
 import ./broker { Broker, Hub }
+import ./stored
 import ./talk
 import ./scenes { receive, send, with_broker, writers_port }
 
@@ -11,6 +12,10 @@ with scenarios
 test "a client is counted as about 10 MB at the default allowance, and 210 MB at the largest" {
   expect 10_000_000 < client_memory(Limits { watches: 1000 }) < 11_000_000
   expect 205_000_000 < client_memory(Limits { watches: 100_000 }) < 215_000_000
+}
+
+test "a scope's text takes no more than two thirds of what the scope is counted as" {
+  expect 3 * stored.max_memory <= 2 * scope_memory
 }
 
 // A scene's machine has room for any number of clients, so this stands in for main with room for
