@@ -5,9 +5,6 @@ import server/listener
 import ./broker { Hub }
 import ./protocol { max_line_size }
 
-// How many lines of its batch a client may have handled before it gives way to the others.
-const max_lines_in_turn = 8
-
 // However a connection ends, its Member is dropped, and that frees its watches.
 unique type Member { id: Int } cleanup Hub.leave(id)
 
@@ -30,8 +27,14 @@ fn refuse_if_stopping() {
   if listener.is_stopping() { fail listener.EndReason.draining }
 }
 
+// How many lines of its batch a client may have handled before it gives way to the others.
+const max_lines_in_turn = 8
+
+// Reads the lines of a client, which may also have to be woken for a notice.
+type LineReader { lines_in_turn: Int = 0 }
+
 // Returns none if the client has notices to send before it has a whole line.
-fn next_line(edit connection: listener.Connection, id: Int, edit lines_in_turn: Int) -> List<u8>? {
+fn LineReader.next_line(edit self, edit connection: listener.Connection, id: Int) -> List<u8>? {
   claim if succeeds and result is some(line) {
     (last listener.Connection.read_line returned buffered and buffered == line)
       or (last listener.Connection.read_line_or returned some(awaited) and awaited == line)
@@ -39,12 +42,12 @@ fn next_line(edit connection: listener.Connection, id: Int, edit lines_in_turn: 
 
   // `read_line_or` gives way at every line. Each notice from a batch of changes would then be a
   // write of its own, which costs far more than the change.
-  if lines_in_turn < max_lines_in_turn and connection.buffered().has('\n') {
-    lines_in_turn += 1
+  if @lines_in_turn < max_lines_in_turn and connection.buffered().has('\n') {
+    @lines_in_turn += 1
     return connection.read_line(max_line_size)
   }
 
-  lines_in_turn = 1
+  @lines_in_turn = 1
   connection.read_line_or(max_line_size, broker.notice_signal(id), () => Hub.has_notices(id))
 }
 
@@ -55,7 +58,7 @@ pub fn handle_connection(edit connection: listener.Connection) {
 
   // A connection only acts as the client that it joined as, and on the line that it last read.
   claim before protocol.parse_request(line) {
-    last next_line returned some(received) and received == line
+    last LineReader.next_line returned some(received) and received == line
   }
 
   claim Hub.publish never called
@@ -67,20 +70,20 @@ pub fn handle_connection(edit connection: listener.Connection) {
 
   // A request is only carried out if the broker still had its addresses after it arrived.
   claim before Hub.handle {
-    after next_line returned some(_) { listener.is_stopping returned false }
+    after LineReader.next_line returned some(_) { listener.is_stopping returned false }
   }
 
   // What's taken from the broker is sent before any more is, so nothing is dropped or overtaken.
   claim before Hub.take_notices { has_sent_all() }
   claim before Hub.handle { has_sent_all() }
-  claim before next_line { has_sent_all() }
+  claim before LineReader.next_line { has_sent_all() }
 
   member = Member { id: Hub.join() }
-  var lines_in_turn = 0
+  var reader = LineReader {}
   loop {
     connection.send(protocol.format_notices(Hub.take_notices(member.id)))
     connection.mark_idle()  // A shutdown doesn't wait for a connection that is between requests.
-    line = next_line(edit connection, member.id, edit lines_in_turn) else continue
+    line = reader.next_line(edit connection, member.id) else continue
     refuse_if_stopping()
 
     // A bad line closes the connection, since the client may be speaking some other protocol.
@@ -121,6 +124,9 @@ pub fn handle_writer(edit connection: listener.Connection) {
 
   loop {
     connection.mark_idle()
+
+    // A writer needs no LineReader. With no notices to wait for, it never calls `read_line_or`, so
+    // it doesn't give way at every line in the first place.
     line = connection.read_line(max_line_size)
     refuse_if_stopping()
 
