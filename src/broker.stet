@@ -166,16 +166,22 @@ pub fn Broker.take_notices(edit self, id: Int) -> List<Scope> {
   spec before = (old @clients)[id]
   claim result == before.notices.items() and @clients[id].notices.size() == 0
   claim @clients[id].watches == before.watches and @clients[id].skips_own == before.skips_own
-  claim @clients[id].restatement == before.restatement
-    and @clients[id].rewatched == before.rewatched
-    and @keeps_others(old self, id)
-  claim @clients[id].skips_repeats == before.skips_repeats
-  claim @clients[id].remembered == before.remembered_after(result)
 
-  // A name only stops being held if its notice is among those to be sent.
+  // Rule 1, no missed notice. A name only stops being held if its notice is among those to be sent.
   claim every name: Text {
     @clients[id].held.has(name) == (before.held.has(name) and not any_matches(result, name))
   }
+
+  // Rule 6, restating.
+  claim @clients[id].restatement == before.restatement
+  claim @clients[id].rewatched == before.rewatched
+
+  // Rule 7, repeats.
+  claim @clients[id].skips_repeats == before.skips_repeats
+  claim @clients[id].remembered == before.remembered_after(result)
+
+  // Rule 8, other clients.
+  claim @keeps_others(old self, id)
 
   @client(id).take_notices()
 }

@@ -125,7 +125,7 @@ fn Client.watch(edit self, name: Text) -> Text? {
   @held = proof_only(@held + [name])
   @rewatched = proof_only(@rewatched + [name])
 
-  // The name took a place unless it was covered, and it makes no difference to the fold where.
+  // The name took a place unless it was covered. Which place it took doesn't affect the fold.
   proof {
     prove unfolded.size == old @watches.size() + Int(not (old @watches).covers(name))
     if folded is some(prefix) {
@@ -182,7 +182,8 @@ pub fn Client.hear(edit self, change: Scope, is_own: Bool) -> Bool {
   claim result or identical(self, old self)
   claim @has_heard(old self, change, is_own)
 
-  // No notice is missed, and none that's waiting is lost.
+  // The rest follow from `has_heard` and the claims on Client, and are repeated for the callers'
+  // proofs. No notice is missed, and none that's waiting is lost.
   claim every name: Text {
     if (old @held).has(name) and change.matches(name) and not is_skipped { @notices.covers(name) }
   }

@@ -20,7 +20,7 @@ spec fn has_room(memory: Int, limits: Limits) -> Bool {
   2 * (256 * 1024 + 2048 * (limits.watches + 4 * limits.notices)) <= memory
 }
 
-// Nothing listens until the memory is known to have room for one client's whole allowance.
+// Rule 11, memory. Nothing listens until there's known to be room for one client's whole allowance.
 claim before listener.serve { Broker.new called }
 
 claim before Broker.new(limits) {

@@ -68,12 +68,14 @@ pub fn handle_connection(edit connection: listener.Connection) {
     is_own_id(id) and last protocol.parse_request returned some(parsed) and parsed == request
   }
 
-  // A request is only carried out if the broker still had its addresses after it arrived.
+  // Rule 10, stopping. A request is only carried out if the broker still had its addresses after it
+  // arrived.
   claim before Hub.handle {
     after LineReader.next_line returned some(_) { listener.is_stopping returned false }
   }
 
-  // What's taken from the broker is sent before any more is, so nothing is dropped or overtaken.
+  // Rule 1, no missed notice. What's taken from the broker is sent before any more is, so nothing
+  // is dropped or overtaken.
   claim before Hub.take_notices { has_sent_all() }
   claim before Hub.handle { has_sent_all() }
   claim before LineReader.next_line { has_sent_all() }
@@ -94,9 +96,13 @@ pub fn handle_connection(edit connection: listener.Connection) {
   }
 }
 
-// A connection at the writers' address. It never joins the broker, so it can't have a watch.
+// A connection at the writers' address.
 pub fn handle_writer(edit connection: listener.Connection) {
+  // Rule 9, the writers' address. It never joins the broker, so it has no watch and gets no notice.
   claim never uses Hub except [Hub.publish]
+  claim before listener.Connection.send(_, bytes) {
+    bytes == "ok 0\n".bytes or bytes == "bye bad-request\n".bytes
+  }
 
   // It announces just the change on the line that it last read.
   claim before protocol.parse_request(line) {
@@ -107,16 +113,13 @@ pub fn handle_writer(edit connection: listener.Connection) {
     last protocol.parse_request returned some(parsed) and parsed == :changed(change)
   }
 
-  // It's never sent a notice, and a change isn't answered until it has been announced.
-  claim before listener.Connection.send(_, bytes) {
-    bytes == "ok 0\n".bytes or bytes == "bye bad-request\n".bytes
-  }
-
+  // A change isn't answered until it has been announced.
   claim before listener.Connection.send {
     after protocol.parse_request returned some(:changed(change)) { Hub.publish(change) returned _ }
   }
 
-  // A request only gets `ok` if the broker still had its addresses after it arrived.
+  // Rule 10, stopping. A request only gets `ok` if the broker still had its addresses after it
+  // arrived.
   claim before listener.Connection.send(_, bytes) {
     bytes != "ok 0\n".bytes
       or after listener.Connection.read_line returned _ { listener.is_stopping returned false }
