@@ -3,9 +3,9 @@
 ## Rules that must always hold
 1. **No missed notice.** If I hold a name and someone else changes it, I'm told. That's so however
    my watches were folded, in whatever order the changes come, and even if I skip my own changes and
-   have just changed that name. It's so for a writer that finds a free place at the writers' address,
-   however many apps are connected. It's so at every moment of a restatement, for a name that's
-   outside its prefix or that I watch again between my last `restate` and `restate-end`.
+   have just changed that name. It's so for a writer that finds a free place at the writers'
+   address, however many apps are connected. It's so at every moment of a restatement, for a name
+   that's outside its prefix or that I watch again between my last `restate` and `restate-end`.
 2. **No needless notice.** I'm told only of changes that touch my watches or my open restatement,
    though a `stale-prefix` may cover other names too.
 3. **A watch fires once.** My watch on a single name is forgotten once it has fired.
@@ -27,13 +27,8 @@
     I'm never disconnected for lack of memory, whatever names I and the other clients use.
 
 ## Other rules
-- There's no sign-in. Anyone who can reach an address can cause needless notices, and can take every
-  free place there, with one `ping` on each connection or a byte a minute. At the main address they
-  can also learn which names change. They can't suppress a notice once its change is announced.
-- The "narrowest" prefix is the longest, in bytes, that two watches share. So all of
-  `application:session:` is folded into one watch before names under `u:` are folded at all.
+- The "narrowest" prefix is the longest in bytes, and it never ends in the middle of a character.
 - If several shared prefixes are equally long, the first in byte order is folded.
-- A folded prefix never ends in the middle of a character.
 - A writer's "own" changes are those that it announces on the same connection.
 - Notices that wait together are sent in byte order, and those that repeat or overlap are merged.
   The notices for a batch of changes may wait together, even for a client that reads promptly.
@@ -46,14 +41,13 @@
   the space out.
 - Names are compared byte for byte. Unicode's line and paragraph separators and its marks of
   direction count as control characters. Only U+0020 counts as a space, so split lines at that.
-- A request may end in LF or CR LF. Any line that isn't a valid request ends the connection, and so
-  does a `restate` or `restate-end` that's refused. Notices that are still waiting then aren't sent.
+- A request may end in LF or CR LF.
+- Notices that are still waiting when a client gets `bye bad-request` aren't sent.
 - A connection that begins with an HTTP request line is closed with no `bye bad-request`.
 - A client has 60 s to begin its first request, and after that may stay silent between requests
   forever. It's disconnected if it stalls for 60 s within a line, or while a write to it is blocked.
+  So a byte a minute holds a place.
 - A full address never ends a connection to make room.
 - Once the main address is three quarters full, Stet's listener turns away a public IP address that
   has half of the places.
 - A request that arrived before a shutdown, but hadn't been carried out, gets `bye shutdown` too.
-- `STET_MEMORY=0` turns the memory limit off, and then no allowance is too large for it.
-- Nothing is saved. A restart ends every connection, so every client drops its copies.
